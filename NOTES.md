@@ -1,0 +1,16 @@
+# Notes
+
+## Open questions
+SPEC.md leaves these open. Each has been decided as follows, for the owner to confirm.
+- **Is the stated size the frame's outside or its inside?** The outside. The frame's own width comes off before anything is divided.
+- **May the clearance equal the rebate?** No. The glass would only meet the edge of the opening, and nothing would hold it.
+- **May rebates use up the whole width of a bar or the frame?** No. At least 1 mm has to be left behind the recess.
+- **Is there a smallest pane?** Only that every visible opening is at least 1 mm each way. What a cutter can really make is the user's call.
+
+## Rules that must always hold
+1. Openings and bars add up exactly to the space they divide, in whole millimeters.
+2. An opening with a fixed size gets exactly that size, and a share is less than 1 mm from its exact proportion.
+3. Leftover millimeters go to the shares that lost the most in rounding down, and on a tie to the one that's written first.
+4. A pane is its visible opening plus the rebate, minus the clearance, at each edge.
+5. The glass fits: every pane is held on all four edges, stays inside the frame, and touches no other pane.
+6. Bad syntax or impossible dimensions give an error that points to the spot, and no cutting list.
