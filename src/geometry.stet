@@ -1,0 +1,67 @@
+// Where an opening is, and the glass that it takes. Positions are in millimeters from the frame's
+// outside top left corner.
+import ./sizing { Length, max_number }
+
+pub type Clearance = Int where 0 <= it <= max_number
+
+// The cross-section of a bar or of one side of the frame.
+pub data Profile { width: Length, rebate: Length, clearance: Clearance }
+  where clearance < rebate < width
+
+// A bar has a rebate on both sides.
+pub type Bar = Profile where 2 * it.rebate < it.width
+
+// Mullions divide an opening across, and transoms divide it down.
+pub table Axis | dimension: Str | bar: Str {
+  across       | "width"        | "mullion"
+  down         | "height"       | "transom"
+}
+
+// A visible opening along one axis, with the profile at each end of it.
+pub data Extent { start: Length, size: Length, before: Profile, after: Profile }
+
+pub fn Extent.end(self) -> Int { @start + @size }
+
+pub fn Extent.glass_start(self) -> Int { @start - @before.rebate + @before.clearance }
+
+pub fn Extent.glass_end(self) -> Int { @end() + @after.rebate - @after.clearance }
+
+pub fn Extent.cut_size(self) -> Int {
+  claim result == @size + (@before.rebate - @before.clearance) + (@after.rebate - @after.clearance)
+
+  // The glass is held at both ends, and doesn't go past the back of either recess.
+  claim @start - @before.rebate <= @glass_start() < @start
+  claim @end() < @glass_start() + result <= @end() + @after.rebate
+
+  @glass_end() - @glass_start()
+}
+
+// A visible opening, which may be divided further.
+pub data Cell { across: Extent, down: Extent }
+
+pub fn Cell.along(self, axis: Axis) -> Extent {
+  match axis {
+    :across => @across
+    :down => @down
+  }
+}
+
+// Returns the part of this cell that has `extent` along `axis`, and all of the other axis.
+pub fn Cell.narrowed(self, axis: Axis, extent: Extent) -> Cell {
+  match axis {
+    :across => Cell { across: extent, down: @down }
+    :down => Cell { across: @across, down: extent }
+  }
+}
+
+test "each end of a pane has its own rebate and clearance" {
+  extent = Extent {
+    start: 60,
+    size: 500,
+    before: Profile { width: 60, rebate: 15, clearance: 4 },
+    after: Profile { width: 30, rebate: 10, clearance: 2 },
+  }
+
+  expect extent.cut_size() == 519
+  expect (extent.glass_start(), extent.glass_end()) == (49, 568)
+}
