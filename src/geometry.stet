@@ -22,16 +22,22 @@ pub data Extent { start: Length, size: Length, before: Profile, after: Profile }
 
 pub fn Extent.end(self) -> Int { @start + @size }
 
-pub fn Extent.glass_start(self) -> Int { @start - @before.rebate + @before.clearance }
+// At each end the glass is held, and doesn't go past the back of the recess.
+pub fn Extent.glass_start(self) -> Int {
+  claim @start - @before.rebate <= result < @start
 
-pub fn Extent.glass_end(self) -> Int { @end() + @after.rebate - @after.clearance }
+  @start - @before.rebate + @before.clearance
+}
+
+pub fn Extent.glass_end(self) -> Int {
+  claim @start + @size < result <= @start + @size + @after.rebate
+
+  @end() + @after.rebate - @after.clearance
+}
 
 pub fn Extent.cut_size(self) -> Int {
   claim result == @size + (@before.rebate - @before.clearance) + (@after.rebate - @after.clearance)
-
-  // The glass is held at both ends, and doesn't go past the back of either recess.
-  claim @start - @before.rebate <= @glass_start() < @start
-  claim @end() < @glass_start() + result <= @end() + @after.rebate
+  claim @glass_start() + result == @glass_end()
 
   @glass_end() - @glass_start()
 }
