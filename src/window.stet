@@ -1,0 +1,16 @@
+// A window as its maker describes it, before any size is worked out.
+import ./geometry { Axis, Bar, Profile }
+import ./problem { Span }
+import ./sizing { Length, Sizing }
+
+// The frame along one axis: its outside size, and its two sides.
+pub data Outline { size: Length, before: Profile, after: Profile, span: Span }
+
+// A window or an opening that has no division is one pane.
+pub data Window { across: Outline, down: Outline, division: Division? }
+
+pub data Opening { sizing: Sizing, span: Span, division: Division? }
+
+// `bars[i]` lies between `openings[i]` and `openings[i + 1]`.
+pub data Division { axis: Axis, openings: List<Opening>, bars: List<Bar>, span: Span }
+  where openings.size == bars.size + 1
