@@ -1,0 +1,85 @@
+// Works out where every opening of a window is.
+import ./geometry { Axis, Cell, Extent }
+import ./problem { Problem }
+import ./sizing { Length }
+import ./split { is_as_asked, split, tiles }
+import ./window { Division, Outline, Window }
+
+// An opening and all that's inside it. It's one pane unless it's divided.
+pub type Layout { pub readonly cell: Cell, pub readonly divided: Divided? }
+  // At every depth, the openings and bars cover exactly the space that they divide.
+  claim if @divided is some(divided) { covers(divided, @cell) }
+
+pub data Divided { axis: Axis, parts: List<Layout> }
+
+pub fn Divided.extents(self) -> List<Extent> { @parts.map(part => part.cell.along(@axis)) }
+
+pub spec fn covers(divided: Divided, whole: Cell) -> Bool {
+  axis = divided.axis
+  tiles(divided.extents(), whole.along(axis))
+    and every part in divided.parts { part.cell == whole.narrowed(axis, part.cell.along(axis)) }
+}
+
+// Whether `layout` is divided as `asked` says, at every depth.
+pub spec fn matches(layout: Layout, asked: Division?) -> Bool {
+  division = asked else return layout.divided is none
+  divided = layout.divided else return false
+  divided.axis == division.axis
+    and divided.parts.size == division.openings.size
+    and is_as_asked(divided.extents(), division, layout.cell.along(division.axis).size)
+    and every i in 0..divided.parts.size {
+      matches(divided.parts[i], division.openings[i].division)
+    }
+}
+
+// Whether `extent` is all that's between the two sides of the frame.
+pub spec fn fills(extent: Extent, outline: Outline) -> Bool {
+  extent.before == outline.before
+    and extent.after == outline.after
+    and extent.start == outline.before.width
+    and outline.before.width + extent.size + outline.after.width == outline.size
+}
+
+pub fn lay_out(window: Window) -> Layout {
+  claim if succeeds {
+    fills(result.cell.across, window.across) and fills(result.cell.down, window.down)
+  }
+
+  claim if succeeds { matches(result, window.division) }
+
+  inside = Cell { across: inside_of(window.across, :across), down: inside_of(window.down, :down) }
+  lay_out_cell(inside, window.division)
+}
+
+fn inside_of(outline: Outline, axis: Axis) -> Extent {
+  Outline { before, after, .. } = outline
+  sides = before.width + after.width
+  size = Length.of(outline.size - sides) else fail Problem {
+    span: outline.span,
+    message: "the {axis.dimension} is {outline.size} mm, and the frame takes {sides} mm: no opening is left",
+  }
+
+  Extent { start: before.width, size, before, after }
+}
+
+fn lay_out_cell(cell: Cell, asked: Division?) -> Layout {
+  claim if succeeds { result.cell == cell and matches(result, asked) }
+
+  division = asked else return Layout { cell, divided: none }
+  axis = division.axis
+  extents = split(cell.along(axis), division)
+  var parts = List<Layout>()
+  for i, extent in extents {
+    invariant parts.size == i
+    invariant every k in 0..i {
+      parts[k].cell == cell.narrowed(axis, extents[k])
+        and matches(parts[k], division.openings[k].division)
+    }
+
+    parts.push(lay_out_cell(cell.narrowed(axis, extent), division.openings[i].division))
+  }
+
+  divided = Divided { axis, parts }
+  prove divided.extents() == extents
+  Layout { cell, divided }
+}
