@@ -1,4 +1,5 @@
 import ./geometry { Profile }
+import ./panes { list_panes }
 import ./problem { Span }
 import ./window { Opening }
 
@@ -36,4 +37,14 @@ test "the frame has to leave an opening" {
     span,
     message: "the width is 100 mm, and the frame takes 100 mm: no opening is left",
   }
+}
+
+test "panes are numbered by their place in each division" {
+  panes = list_panes(lay_out(square(1000, halves(:across, halves(:down, none)))))
+  expect panes.map(pane => pane.number) == ["1", "2.1", "2.2"]
+  expect panes.map(pane => pane.cell.down.cut_size()) == [924, 455, 455]
+}
+
+test "an undivided window is pane 1" {
+  expect list_panes(lay_out(square(1000, none))).map(pane => pane.number) == ["1"]
 }

@@ -6,7 +6,9 @@ import ./window { Division }
 
 // Whether one bar, and nothing else, lies between `previous` and `part`.
 pub spec fn follows(part: Extent, previous: Extent) -> Bool {
-  part.before == previous.after and part.start == previous.end() + part.before.width
+  part.before == previous.after
+    and 2 * part.before.rebate < part.before.width
+    and part.start == previous.end() + part.before.width
 }
 
 // Whether `parts` and the bars between them cover `whole`, with no gap and no overlap.

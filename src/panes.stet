@@ -1,0 +1,87 @@
+// Lists the panes of a layout, and shows that their glass fits together.
+import ./geometry { Cell, Extent }
+import ./layout { Divided, Layout, covers }
+import ./split { tiles }
+
+// `number` is the pane's place in each division, from the outermost in, as in "2.1".
+pub data Pane { number: Text, cell: Cell }
+
+// Returns the number of the opening at `index` in `parent`, which is empty for the whole window.
+pub fn number_in(parent: Str, index: Int) -> Text {
+  if parent.is_empty() { "{index + 1}" } else { "{parent}.{index + 1}" }
+}
+
+// The openings that aren't divided, in the order that they're written.
+pub spec fn undivided(layout: Layout) -> [Cell] {
+  divided = layout.divided else return [layout.cell]
+  divided.parts.flat_map(part => undivided(part))
+}
+
+pub spec fn is_between(inner: Extent, outer: Extent) -> Bool {
+  outer.glass_start() <= inner.glass_start() and inner.glass_end() <= outer.glass_end()
+}
+
+// Whether the glass for `inner` stays where one pane for all of `outer` would be.
+pub spec fn is_within(inner: Cell, outer: Cell) -> Bool {
+  is_between(inner.across, outer.across) and is_between(inner.down, outer.down)
+}
+
+// Whether the glass for `first` ends short of that for `second`, to its left or above it.
+pub spec fn is_clear_of(first: Cell, second: Cell) -> Bool {
+  first.across.glass_end() < second.across.glass_start()
+    or first.down.glass_end() < second.down.glass_start()
+}
+
+pub fn list_panes(layout: Layout, number: Str = "") -> List<Pane> {
+  claim result.map(pane => pane.cell) == undivided(layout)
+  claim every pane in result { is_within(pane.cell, layout.cell) }
+  claim every j in 0..result.size {
+    every i in 0..j { is_clear_of(result[i].cell, result[j].cell) }
+  }
+
+  divided = layout.divided
+    else return [Pane { number: if number.is_empty() { "1" } else { number }, cell: layout.cell }]
+
+  spec axis = divided.axis
+  spec parts = divided.parts
+  var panes = List<Pane>()
+  for at, part in divided.parts {
+    invariant panes.map(pane => pane.cell) == parts[..at].flat_map(each => undivided(each))
+    invariant every pane in panes { is_within(pane.cell, layout.cell) }
+    invariant every pane in panes {
+      at > 0 and pane.cell.along(axis).glass_end() <= parts[at - 1].cell.along(axis).glass_end()
+    }
+
+    invariant every j in 0..panes.size {
+      every i in 0..j { is_clear_of(panes[i].cell, panes[j].cell) }
+    }
+
+    proof part_fits(divided, layout.cell, at)
+    panes.append(list_panes(part, number_in(number, at)))
+  }
+
+  panes
+}
+
+proof fn part_fits(divided: Divided, whole: Cell, at: Int) {
+  require covers(divided, whole), 0 <= at < divided.parts.size
+  claim is_within(divided.parts[at].cell, whole)
+  claim if at > 0 {
+    divided.parts[at - 1].cell.along(divided.axis).glass_end()
+      < divided.parts[at].cell.along(divided.axis).glass_start()
+  }
+
+  glass_rises(divided.extents(), whole.along(divided.axis), 0, at)
+  glass_rises(divided.extents(), whole.along(divided.axis), at, divided.parts.size - 1)
+  if at > 0 {
+    glass_rises(divided.extents(), whole.along(divided.axis), at - 1, at)
+  }
+}
+
+proof fn glass_rises(parts: [Extent], whole: Extent, i: Int, j: Int) {
+  require tiles(parts, whole), 0 <= i <= j < parts.size
+  claim i == j or parts[i].glass_end() < parts[j].glass_start()
+  decreases j - i
+
+  if i < j { glass_rises(parts, whole, i, j - 1) }
+}
