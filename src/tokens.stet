@@ -1,0 +1,90 @@
+// Reads the notation's words, numbers and marks, and says what it found when one is missing.
+import scan
+import ./problem { Problem, Span }
+import ./sizing { Length, max_number }
+
+// A line break isn't a blank, so two windows on two lines can't be read as one.
+const blanks = ascii_set(" \t")
+const digits = ascii_set("0123456789")
+const letters = ascii_set_where(c => c is 'a'..='z' | 'A'..='Z')
+
+pub type Whole = Int where 0 <= it <= max_number
+
+pub data Number { value: Whole, span: Span }
+
+// `what` names the number in the message, as in "a rebate".
+pub fn Number.positive(self, what: Str) -> Length {
+  Length.of(@value) else fail Problem { span: @span, message: "{what} can't be 0" }
+}
+
+// Only `skip_blanks` and `eat_token` pass over blanks. The rest read what comes right next.
+pub type Tokens { scanner: scan.Scanner }
+
+pub fn Tokens.new(line: Str) -> Tokens { Tokens { scanner: scan.new(line) } }
+
+// Returns where the next token starts.
+pub fn Tokens.skip_blanks(edit self) -> Size {
+  @scanner.skip_while(blanks)
+  @scanner.offset()
+}
+
+pub fn Tokens.span_since(self, start: Size) -> Span { Span { start, end: @scanner.offset() } }
+
+pub fn Tokens.is_at_end(self) -> Bool { @scanner.is_at_end() }
+
+pub fn Tokens.is_at_digit(self) -> Bool { @scanner.peek_byte() is some(next) and next.is_digit() }
+
+pub fn Tokens.eat(edit self, mark: Str) -> Bool { @scanner.eat(mark) }
+
+pub fn Tokens.eat_token(edit self, mark: Str) -> Bool {
+  _ = @skip_blanks()
+  @eat(mark)
+}
+
+// Returns an empty text if no letter comes next.
+pub fn Tokens.word(edit self) -> Text { @scanner.eat_while(letters) }
+
+pub fn Tokens.number(edit self, what: Str) -> Number {
+  if not @is_at_digit() { fail @unexpected(what) }
+
+  start = @scanner.offset()
+  value = @scanner.eat_while(digits).parse_digits(10)
+  if @eat(".") {
+    @scanner.skip_while(digits)
+    fail Problem { span: @span_since(start), message: "{what} must be a whole number" }
+  }
+
+  span = @span_since(start)
+  if value is some(parsed) and Whole.of(parsed) is some(whole) {
+    return Number { value: whole, span }
+  }
+
+  fail Problem { span, message: "{what} can't be more than {max_number}" }
+}
+
+// Returns the problem that something other than `expected` comes next.
+pub fn Tokens.unexpected(self, expected: Str) -> Problem {
+  var ahead = copy @scanner
+  start = ahead.offset()
+  found = describe_next(edit ahead)
+  Problem {
+    span: Span { start, end: ahead.offset() },
+    message: "expected {expected}, but found {found}",
+  }
+}
+
+fn describe_next(edit scanner: scan.Scanner) -> Text {
+  start = scanner.offset()
+  first = scanner.next() else return "the end of the line"
+  match first {
+    '\n' | '\r' => return "a line break"
+    ' ' | '\t' => return "a space"
+    '0'..='9' => scanner.skip_while(digits)
+    'a'..='z' | 'A'..='Z' => scanner.skip_while(letters)
+    '!'..='~' => {}
+    // It may be invisible, or look just like the mark that was expected.
+    else => return "the character U+{Int(first).hex(4).upper_ascii()}"
+  }
+
+  "\"{scanner.text_since(start)}\""
+}
