@@ -1,7 +1,13 @@
 // Parses one line of the notation. README.md has the grammar.
-import ./settings { read_settings }
+import ./geometry { Axis, Bar }
+import ./problem { Problem, Span }
+import ./settings { Settings, read_settings }
+import ./sizing { Sizing }
 import ./tokens { Number, Tokens }
-import ./window { Outline, Window }
+import ./window { Division, Opening, Outline, Window }
+
+// This keeps the recursion, here and in all that walks a window, from running out of stack.
+const max_nesting = 1000
 
 pub fn parse(line: Str) -> Window {
   var tokens = Tokens.new(line)
@@ -13,7 +19,17 @@ pub fn parse(line: Str) -> Window {
   size_span = tokens.span_since(start)
 
   settings = read_settings(edit tokens)
-  if not tokens.is_at_end() { fail tokens.unexpected("a setting") }
+  division = parse_any_division(edit tokens, settings) catch TooDeep {} {
+    bracket = tokens.last_mark()
+    fail Problem { span: bracket, message: "divisions can't be more than {max_nesting} deep" }
+  }
+
+  _ = tokens.skip_blanks()
+  if not tokens.is_at_end() {
+    fail tokens.unexpected(
+      if division is none { `a setting or "["` } else { "the end of the line" }
+    )
+  }
 
   frame = settings.frame(size_span)
   Window {
@@ -29,6 +45,81 @@ pub fn parse(line: Str) -> Window {
       after: frame,
       span: height.span,
     },
-    division: none,
+    division,
+  }
+}
+
+fn parse_any_division(edit tokens: Tokens, settings: Settings) -> Division? {
+  if tokens.eat_token("[") { parse_division(edit tokens, settings) } else { none }
+}
+
+// Parses what follows a "[".
+fn parse_division(edit tokens: Tokens, settings: Settings) -> Division {
+  max_depth max_nesting
+
+  start = tokens.last_mark().start
+  var openings: List<Opening> = [parse_opening(edit tokens, settings)]
+  var bars = List<Bar>()
+  var axis: Axis? = none
+  while not tokens.eat_token("]") {
+    (bar_axis, bar) = parse_bar(edit tokens, settings, axis)
+    axis = bar_axis
+    bars.push(bar)
+    openings.push(parse_opening(edit tokens, settings))
+  }
+
+  span = tokens.span_since(start)
+  Division {
+    axis: axis else fail Problem {
+      span,
+      message: "a division needs at least two openings: for one pane, leave out the brackets and what's in them",
+    },
+    openings,
+    bars,
+    span,
+  }
+}
+
+// `required` is the axis of the division's earlier bars, if it has any.
+fn parse_bar(edit tokens: Tokens, settings: Settings, required: Axis?) -> (Axis, Bar) {
+  start = tokens.skip_blanks()
+  axis: Axis = if tokens.eat("|") {
+    :across
+  } else if tokens.eat("--") {
+    :down
+  } else {
+    fail tokens.unexpected(`"|", "--" or "]"`)
+  }
+
+  span = tokens.span_since(start)
+  if required is some(earlier) and earlier != axis {
+    fail Problem {
+      span,
+      message: "a {axis.bar} can't share a division with a {earlier.bar}: put one of them in brackets of its own",
+    }
+  }
+
+  (axis, settings.bar(axis, span))
+}
+
+fn parse_opening(edit tokens: Tokens, settings: Settings) -> Opening {
+  start = tokens.skip_blanks()
+  sizing = parse_sizing(edit tokens)
+  span = tokens.span_since(start)
+  Opening { sizing, span, division: parse_any_division(edit tokens, settings) }
+}
+
+// No blank may come before a weight's "*". Otherwise "500 *", which lacks a bar, would be a share.
+fn parse_sizing(edit tokens: Tokens) -> Sizing {
+  if tokens.eat("*") { return :share(1) }
+  if not tokens.is_at_digit() {
+    fail tokens.unexpected("a size such as 500, or a share such as * or 2*")
+  }
+
+  number = tokens.number("a size or a share")
+  if tokens.eat("*") {
+    :share(number.positive("a share"))
+  } else {
+    :fixed(number.positive("a size"))
   }
 }

@@ -40,7 +40,7 @@ test "a bad setting is refused" {
   )
   expect_refused("9x9 rebate=2 «rebate»=2", "rebate is set twice")
   expect_refused("9x9 frame «4»", `expected "=", but found "4"`)
-  expect_refused("9x9 frame=4«,»5 rebate=2", `expected a setting, but found ","`)
+  expect_refused("9x9 frame=4«,»5 rebate=2", `expected a setting or "[", but found ","`)
 }
 
 test "nothing has a default" {
@@ -63,4 +63,63 @@ test "a frame that can't hold glass is refused" {
     "9x9 frame=«2» rebate=2 clearance=1",
     "the frame is 2 mm wide, and needs at least 3 mm for a rebate of 2 mm",
   )
+}
+
+const head = "900x600 frame=50 mullion=40 transom=30 rebate=12 clearance=3"
+
+fn division_of(text: Str) -> Division { parse("{head} {text}").division else panic("it's divided") }
+
+test "divisions nest" {
+  outer = division_of(
+    each("[500 | 2* [300 -- *] | *]", "[500|2*[300--*]|*]", "[ 500 | 2* [ 300 -- * ] | * ] ")
+  )
+  expect outer.axis == :across
+  expect outer.openings.map(opening => opening.sizing) == [:fixed(500), :share(2), :share(1)]
+  expect outer.bars.map(bar => bar.width) == [40, 40]
+
+  inner = outer.openings[1].division else panic("it's divided")
+  expect inner.axis == :down
+  expect inner.openings.map(opening => opening.sizing) == [:fixed(300), :share(1)]
+  expect inner.bars == [Profile { width: 30, rebate: 12, clearance: 3 }]
+}
+
+test "a bad division is refused" {
+  expect_refused("{head} [* | *«»", `expected "|", "--" or "]", but found the end of the line`)
+  expect_refused("{head} [500 «*» | *]", `expected "|", "--" or "]", but found "*"`)
+  expect_refused("{head} [500 «-» *]", `expected "|", "--" or "]", but found "-"`)
+  expect_refused("{head} [* | *]«]»", `expected the end of the line, but found "]"`)
+  expect_refused(
+    "{head} [* | «]»",
+    `expected a size such as 500, or a share such as * or 2*, but found "]"`,
+  )
+  expect_refused("{head} [«0» | *]", "a size can't be 0")
+  expect_refused("{head} [«0»* | *]", "a share can't be 0")
+  expect_refused("{head} [«1.5»* | *]", "a size or a share must be a whole number")
+  expect_refused(
+    "{head} «[*]»",
+    "a division needs at least two openings: for one pane, leave out the brackets and what's in them",
+  )
+  expect_refused(
+    "{head} [* | * «--» *]",
+    "a transom can't share a division with a mullion: put one of them in brackets of its own",
+  )
+}
+
+test "a bar needs a width, with room for both of its rebates" {
+  plain = "90x90 frame=20 rebate=10 clearance=1"
+  expect parse("{plain} mullion=21 [* | *]") succeeds
+  expect_refused(
+    "{plain} mullion=21 [* «--» *]",
+    "the transom has no width: add the setting transom=MM",
+  )
+  expect_refused(
+    "{plain} mullion=«20» [* | *]",
+    "the mullion is 20 mm wide, and needs at least 21 mm for two rebates of 10 mm",
+  )
+}
+
+test "divisions may be 1000 deep, and no more" {
+  (opened, closed) = ("[1|*".repeat(1000), "]".repeat(1000))
+  expect parse("{head} {opened}{closed}") succeeds
+  expect_refused("{head} {opened}«[»1|*]{closed}", "divisions can't be more than 1000 deep")
 }

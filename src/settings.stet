@@ -1,9 +1,9 @@
 // The widths, rebates and clearances at the start of the line, and the profiles that they make.
-import ./geometry { Bar, Profile }
+import ./geometry { Axis, Bar, Profile }
 import ./problem { Problem, Span }
 import ./tokens { Number, Tokens }
 
-pub type Member = frame | mullion | transom
+type Member = frame | mullion | transom
 
 pub type Settings { widths: Map<Member, Number>, rebate: Number?, clearance: Number? }
 
@@ -45,7 +45,14 @@ fn read_value(edit tokens: Tokens, what: Str) -> Number {
 // `needed_at` is the spot to point to if the frame has no width.
 pub fn Settings.frame(self, needed_at: Span) -> Profile { @profile(:frame, 1, needed_at) }
 
-pub fn Settings.bar(self, member: Member, needed_at: Span) -> Bar { @profile(member, 2, needed_at) }
+pub fn Settings.bar(self, axis: Axis, needed_at: Span) -> Bar {
+  @profile(bar_along(axis), 2, needed_at)
+}
+
+table bar_along(axis: Axis) -> Member {
+  :across => :mullion
+  :down   => :transom
+}
 
 // There are no default values, since a guess would cut the glass wrong.
 fn Settings.profile(self, member: Member, rebate_count: Int, needed_at: Span) -> Profile {

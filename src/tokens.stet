@@ -30,6 +30,9 @@ pub fn Tokens.skip_blanks(edit self) -> Size {
 
 pub fn Tokens.span_since(self, start: Size) -> Span { Span { start, end: @scanner.offset() } }
 
+// Returns the span of the one-character mark that was just read.
+pub fn Tokens.last_mark(self) -> Span { @span_since(@scanner.offset() - 1) }
+
 pub fn Tokens.is_at_end(self) -> Bool { @scanner.is_at_end() }
 
 pub fn Tokens.is_at_digit(self) -> Bool { @scanner.peek_byte() is some(next) and next.is_digit() }
