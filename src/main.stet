@@ -40,7 +40,7 @@ fn main() -> u8 {
   options = cli.read<Options>("glasscut") catch e { return cli.report(e) }
   line = read_line(options) catch e { return io.report(2, "glasscut: {e}") }
   layout = lay_out(parse(line)) catch problem {
-    io.print_error("glasscut: column {problem.span.start + 1}: {problem.message}")
+    io.print_error("glasscut: {problem.describe(line)}")
     return 1
   }
 

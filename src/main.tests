@@ -74,3 +74,16 @@ test "output that's lost is reported" with scenarios {
     expect process.wait_for_exit(1m) == 3
   })
 }
+
+test "an error shows the spot" with scenarios {
+  with_tool(() => {
+    stderr = """
+      glasscut: column 51: the width here is 901 mm, and the mullions and fixed sizes take 902 mm: 1 mm too much
+        1001x600 frame=50 mullion=30 rebate=9 clearance=3 [436 | 436]
+                                                          ^^^^^^^^^^^
+
+      """
+    expect run_command("'1001x600 frame=50 mullion=30 rebate=9 clearance=3 [436 | 436]'")
+      == CommandResult { exit_code: 1, stderr }
+  })
+}
