@@ -14,6 +14,12 @@ const example_report = """
   2.2         751         758            733             740   600  400
   3           385        1098            367            1080  1373   60
 
+  Sums (mm, with the frame and bars in parentheses)
+  Outside    width   1800 =  (60) + 1680 + (60)
+  Outside    height  1200 =  (60) + 1080 + (60)
+  Inside     width   1680 =  500 + (40) + 733 + (40) + 367
+  Opening 2  height  1080 =  300 + (40) + 740
+
   """
 
 test "the window is an argument, or else a line of input" with scenarios {
