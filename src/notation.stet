@@ -1,7 +1,7 @@
 // Parses one line of the notation. README.md has the grammar.
 import ./geometry { Axis, Bar }
 import ./problem { Problem, Span }
-import ./settings { Settings, read_settings }
+import ./settings { Section, Settings, read_section, read_settings }
 import ./sizing { Sizing }
 import ./tokens { Number, Tokens }
 import ./window { Division, Opening, Outline, Window }
@@ -31,18 +31,17 @@ pub fn parse(line: Str) -> Window {
     )
   }
 
-  frame = settings.frame(size_span)
   Window {
     across: Outline {
       size: width.positive("the window's width"),
-      before: frame,
-      after: frame,
+      before: settings.side(:left, size_span),
+      after: settings.side(:right, size_span),
       span: width.span,
     },
     down: Outline {
       size: height.positive("the window's height"),
-      before: frame,
-      after: frame,
+      before: settings.side(:head, size_span),
+      after: settings.side(:sill, size_span),
       span: height.span,
     },
     division,
@@ -99,7 +98,14 @@ fn parse_bar(edit tokens: Tokens, settings: Settings, required: Axis?) -> (Axis,
     }
   }
 
-  (axis, settings.bar(axis, span))
+  (axis, settings.bar(axis, parse_own_section(edit tokens), span))
+}
+
+fn parse_own_section(edit tokens: Tokens) -> Section? {
+  if not tokens.eat_token("(") { return none }
+  section = read_section(edit tokens)
+  if not tokens.eat_token(")") { fail tokens.unexpected(`")"`) }
+  section
 }
 
 fn parse_opening(edit tokens: Tokens, settings: Settings) -> Opening {

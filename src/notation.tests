@@ -36,7 +36,7 @@ test "a bad size is refused" {
 test "a bad setting is refused" {
   expect_refused(
     "9x9 «mulion»=4",
-    `"mulion" isn't a setting: use frame, mullion, transom, rebate or clearance`,
+    `"mulion" isn't a setting: use frame, left, right, head, sill, mullion, transom, rebate or clearance`,
   )
   expect_refused("9x9 rebate=2 «rebate»=2", "rebate is set twice")
   expect_refused("9x9 frame «4»", `expected "=", but found "4"`)
@@ -122,4 +122,39 @@ test "divisions may be 1000 deep, and no more" {
   (opened, closed) = ("[1|*".repeat(1000), "]".repeat(1000))
   expect parse("{head} {opened}{closed}") succeeds
   expect_refused("{head} {opened}«[»1|*]{closed}", "divisions can't be more than 1000 deep")
+}
+
+fn Profile.numbers(self) -> (Int, Int, Int) { (@width, @rebate, @clearance) }
+
+test "a side of the frame falls back on the frame, and then on the window" {
+  window = parse("900x600 sill=90r20c5 head=70 left=60c1 frame=50r15 rebate=12 clearance=3")
+  expect window.down.after.numbers() == (90, 20, 5)
+  expect window.down.before.numbers() == (70, 15, 3)
+  expect window.across.before.numbers() == (60, 15, 1)
+  expect window.across.after.numbers() == (50, 15, 3)
+  expect parse("9x9 left=3r2c1 right=3r2c1 head=3r2c1 sill=3r2c1") succeeds
+}
+
+test "one bar falls back on its kind, and then on the window" {
+  line = "900x600 frame=50 mullion=40r10 rebate=12 clearance=3 [* |(22r8c1) * | ( 60 ) * | *]"
+  division = parse(line).division else panic("it's divided")
+  expect division.bars.map(bar => bar.numbers()) == [(22, 8, 1), (60, 10, 3), (40, 10, 3)]
+  expect parse("900x600 frame=50r12c3 [* --(22r8c1) *]") succeeds
+}
+
+test "a bad profile is refused" {
+  expect_refused("{head} [* |(30 «*»]", `expected ")", but found "*"`)
+  expect_refused("{head} [* |(30r« »8) *]", "expected a rebate, but found a space")
+  expect_refused(
+    "{head} [* |(«24») *]",
+    "the mullion is 24 mm wide, and needs at least 25 mm for two rebates of 12 mm",
+  )
+  expect_refused(
+    "{head} sill=«20»r20",
+    "the sill is 20 mm wide, and needs at least 21 mm for a rebate of 20 mm",
+  )
+  expect_refused(
+    "{head} left=50c«12»",
+    "the left side's clearance of 12 mm must be less than its rebate of 12 mm, or nothing holds the glass",
+  )
 }

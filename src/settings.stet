@@ -3,13 +3,32 @@ import ./geometry { Axis, Bar, Profile }
 import ./problem { Problem, Span }
 import ./tokens { Number, Tokens }
 
-type Member = frame | mullion | transom
+// A profile as it's written, such as 60r15c4. What it leaves out comes from a wider setting.
+pub type Section { width: Number, rebate: Number?, clearance: Number? }
 
-pub type Settings { widths: Map<Member, Number>, rebate: Number?, clearance: Number? }
+pub fn read_section(edit tokens: Tokens) -> Section {
+  _ = tokens.skip_blanks()
+  width = tokens.number("a width")
+  rebate: Number? = if tokens.eat("r") { tokens.number("a rebate") } else { none }
+  clearance: Number? = if tokens.eat("c") { tokens.number("a clearance") } else { none }
+  Section { width, rebate, clearance }
+}
+
+pub table Member | noun: Str {
+  frame          | "frame"
+  left           | "left side"
+  right          | "right side"
+  head           | "head"
+  sill           | "sill"
+  mullion        | "mullion"
+  transom        | "transom"
+}
+
+pub type Settings { sections: Map<Member, Section>, rebate: Number?, clearance: Number? }
 
 // Reads settings until something other than a word comes next.
 pub fn read_settings(edit tokens: Tokens) -> Settings {
-  var settings = Settings { widths: Map(), rebate: none, clearance: none }
+  var settings = Settings { sections: Map(), rebate: none, clearance: none }
   var seen = Set<Text>()
   loop {
     start = tokens.skip_blanks()
@@ -21,11 +40,14 @@ pub fn read_settings(edit tokens: Tokens) -> Settings {
     seen.add(name)
 
     if Member.from_name(name) is some(member) {
-      settings.widths[member] = read_value(edit tokens, "a width")
+      expect_equals_sign(edit tokens)
+      settings.sections[member] = read_section(edit tokens)
     } else if name == "rebate" {
-      settings.rebate = read_value(edit tokens, "a rebate")
+      expect_equals_sign(edit tokens)
+      settings.rebate = tokens.number("a rebate")
     } else if name == "clearance" {
-      settings.clearance = read_value(edit tokens, "a clearance")
+      expect_equals_sign(edit tokens)
+      settings.clearance = tokens.number("a clearance")
     } else {
       members = Member.all.map(member => member.name).join(", ")
       fail Problem {
@@ -36,17 +58,20 @@ pub fn read_settings(edit tokens: Tokens) -> Settings {
   }
 }
 
-fn read_value(edit tokens: Tokens, what: Str) -> Number {
+fn expect_equals_sign(edit tokens: Tokens) {
   if not tokens.eat_token("=") { fail tokens.unexpected(`"="`) }
   _ = tokens.skip_blanks()
-  tokens.number(what)
 }
 
-// `needed_at` is the spot to point to if the frame has no width.
-pub fn Settings.frame(self, needed_at: Span) -> Profile { @profile(:frame, 1, needed_at) }
+// `needed_at` is the spot to point to if nothing gives this side of the frame a width.
+pub fn Settings.side(self, side: Member, needed_at: Span) -> Profile {
+  own = @sections.get(side)
+  @profile(own, :frame, if own is none { "frame" } else { side.noun }, needed_at)
+}
 
-pub fn Settings.bar(self, axis: Axis, needed_at: Span) -> Bar {
-  @profile(bar_along(axis), 2, needed_at)
+// `own` is the profile that's written after this one bar, if it has one.
+pub fn Settings.bar(self, axis: Axis, own: Section?, needed_at: Span) -> Bar {
+  @profile(own, bar_along(axis), axis.bar, needed_at)
 }
 
 table bar_along(axis: Axis) -> Member {
@@ -54,12 +79,19 @@ table bar_along(axis: Axis) -> Member {
   :down   => :transom
 }
 
-// There are no default values, since a guess would cut the glass wrong.
-fn Settings.profile(self, member: Member, rebate_count: Int, needed_at: Span) -> Profile {
-  name = member.name
-  width = @widths.get(member) else fail missing("width", name, name, needed_at)
-  rebate = @rebate else fail missing("rebate", name, "rebate", width.span)
-  clearance = @clearance else fail missing("clearance", name, "clearance", width.span)
+// Each number comes from `own`, or else from the setting for `kind`, or else from the one for the
+// whole window. There are no default values, since a guess would cut the glass wrong.
+fn Settings.profile(self, own: Section?, kind: Member, name: Str, needed_at: Span) -> Profile {
+  usual = @sections.get(kind)
+  width = own?.width else usual?.width else fail missing("width", name, kind.name, needed_at)
+  rebate = own?.rebate
+    else usual?.rebate
+    else @rebate
+    else fail missing("rebate", name, "rebate", width.span)
+  clearance = own?.clearance
+    else usual?.clearance
+    else @clearance
+    else fail missing("clearance", name, "clearance", width.span)
 
   depth = rebate.positive("a rebate")
   if clearance.value >= depth {
@@ -69,11 +101,16 @@ fn Settings.profile(self, member: Member, rebate_count: Int, needed_at: Span) ->
     }
   }
 
-  if width.value <= rebate_count * depth {
-    rebates = if rebate_count == 1 { "a rebate" } else { "two rebates" }
+  (recessed, rebates) = if kind is :frame {
+    (Int(depth), "a rebate")
+  } else {
+    (2 * depth, "two rebates")
+  }
+
+  if width.value <= recessed {
     fail Problem {
       span: width.span,
-      message: "the {name} is {width.value} mm wide, and needs at least {rebate_count * depth + 1} mm for {rebates} of {depth} mm",
+      message: "the {name} is {width.value} mm wide, and needs at least {recessed + 1} mm for {rebates} of {depth} mm",
     }
   }
 
