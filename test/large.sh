@@ -1,0 +1,33 @@
+#!/bin/sh
+# Runs the built program, $PROGRAM, on the largest numbers, a very long line and the deepest nesting.
+set -eu
+
+settings='999999999x999999999 frame=60 mullion=5 transom=5 rebate=2 clearance=1'
+
+# Prints the settings, then $1, then $2 repeated $4 times, then $3 repeated $5 times.
+window() {
+  awk -v head="$settings $1" -v first="$2" -v second="$3" -v firsts="$4" -v seconds="$5" 'BEGIN {
+    printf "%s", head
+    for (i = 0; i < firsts; i++) printf "%s", first
+    for (i = 0; i < seconds; i++) printf "%s", second
+  }'
+}
+
+# Checks that the file out lists $1 panes side by side, which with their mullions and the frame add
+# up to the window's width.
+expect_panes() {
+  found=$(awk '/^[0-9]/ { n++; sum += $4 } END { printf "%d %d", n, sum + 5 * (n - 1) + 120 }' out)
+  [ "$found" = "$1 999999999" ] || { echo "expected $1 panes, 999999999 mm wide: $found"; exit 1; }
+}
+
+window '[999999999*' '|777777777*' ']' 199999 1 | "$PROGRAM" > out
+expect_panes 200000
+
+window '' '[1|*' ']' 1000 1000 | "$PROGRAM" > out
+expect_panes 1001
+
+code=0
+window '' '[1|*' ']' 200000 200000 | "$PROGRAM" > out 2> err || code=$?
+test "$code" = 1
+test ! -s out
+grep -q "can't be more than 1000 deep" err
