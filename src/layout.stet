@@ -14,10 +14,15 @@ pub data Divided { axis: Axis, parts: List<Layout> }
 
 pub fn Divided.extents(self) -> List<Extent> { @parts.map(part => part.cell.along(@axis)) }
 
+// Whether the parts tile `whole` along their axis, and each spans all of it along the other.
 pub spec fn covers(divided: Divided, whole: Cell) -> Bool {
-  axis = divided.axis
-  tiles(divided.extents(), whole.along(axis))
-    and every part in divided.parts { part.cell == whole.narrowed(axis, part.cell.along(axis)) }
+  parts = divided.parts
+  match divided.axis {
+    :across =>
+      tiles(divided.extents(), whole.across) and parts.all(part => part.cell.down == whole.down)
+    :down =>
+      tiles(divided.extents(), whole.down) and parts.all(part => part.cell.across == whole.across)
+  }
 }
 
 // Whether `layout` is divided as `asked` says, at every depth.
