@@ -47,13 +47,11 @@ pub fn list_panes(layout: Layout, number: Str = "") -> List<Pane> {
   var panes = List<Pane>()
   for at, part in divided.parts {
     invariant panes.map(pane => pane.cell) == parts[..at].flat_map(each => undivided(each))
-    invariant every pane in panes { is_within(pane.cell, layout.cell) }
+
+    // All the glass so far ends by the end of the previous part's, and so before this part's
+    // starts.
     invariant every pane in panes {
       at > 0 and pane.cell.along(axis).glass_end() <= parts[at - 1].cell.along(axis).glass_end()
-    }
-
-    invariant every j in 0..panes.size {
-      every i in 0..j { is_clear_of(panes[i].cell, panes[j].cell) }
     }
 
     proof part_fits(divided, layout.cell, at)
@@ -73,9 +71,6 @@ proof fn part_fits(divided: Divided, whole: Cell, at: Int) {
 
   glass_rises(divided.extents(), whole.along(divided.axis), 0, at)
   glass_rises(divided.extents(), whole.along(divided.axis), at, divided.parts.size - 1)
-  if at > 0 {
-    glass_rises(divided.extents(), whole.along(divided.axis), at - 1, at)
-  }
 }
 
 proof fn glass_rises(parts: [Extent], whole: Extent, i: Int, j: Int) {

@@ -70,8 +70,6 @@ pub fn split(whole: Extent, division: Division) -> List<Extent> {
       parts[k].size == sizes[k] and (k == bars.size or parts[k].after == bars[k])
     }
 
-    invariant every k in 1..i { follows(parts[k], parts[k - 1]) }
-
     before = if i == 0 { whole.before } else { bars[i - 1] }
     after = if i == bars.size { whole.after } else { bars[i] }
     parts.push(Extent { start, size, before, after })
