@@ -14,3 +14,9 @@ SPEC.md leaves these open. Each has been decided as follows, for the owner to co
 4. A pane is its visible opening plus the rebate, minus the clearance, at each edge.
 5. The glass fits: every pane is held on all four edges, stays inside the frame, and touches no other pane.
 6. Bad syntax or impossible dimensions give an error that points to the spot, and no cutting list.
+
+## Other rules
+- Only the first mistake that's found is reported, and the whole line is parsed before any division is added up.
+- A setting that no edge uses, such as `transom` in a window with no transoms, is checked for its syntax alone.
+- Standard input is read only if there's no argument. It holds one window: a byte-order mark and trailing blank lines are ignored, and a second line is an error.
+- An error in a line of more than 70 characters shows just the part around the spot.
