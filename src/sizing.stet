@@ -1,4 +1,5 @@
 // Hands out a length among openings that each ask for a fixed size or for a share of the rest.
+import ./shares { due_share, share_out }
 
 // Nine digits are far beyond any window, and keep every product of two numbers inside an Int.
 pub const max_number = 999_999_999
@@ -24,8 +25,6 @@ pub type Misfit =
   | unfilled           // They're less than the room, and there's no share to take the rest.
   | starved(at: Size)  // This opening's share comes to 0 mm.
 
-type WholeMillimeters = Decimal(0)
-
 // Whether `size` is what `asked` is due when shares of `total_weight` divide `rest` millimeters.
 pub spec fn is_due(size: Int, asked: Sizing, rest: Int, total_weight: Int) -> Bool {
   match asked {
@@ -34,11 +33,20 @@ pub spec fn is_due(size: Int, asked: Sizing, rest: Int, total_weight: Int) -> Bo
   }
 }
 
+// The one size that the rules give the opening at `at`, down to who gets a leftover millimeter.
+pub spec fn due_size(room: Int, asked: [Sizing], at: Int) -> Int {
+  require 0 <= at < asked.size
+
+  rest = room - asked.sum(each => each.fixed_size())
+  match asked[at] {
+    :fixed(size) => size
+    :share(_) => due_share(rest, asked.map(each => each.weight()), at)
+  }
+}
+
 // Returns each opening's size. `room` is the space that's left once the bars are taken out.
-//
-// Each share is rounded down, and the leftover millimeters go one each to the shares that lost the
-// most, or to the earlier of two that lost the same.
 pub fn divide(room: Int, asked: [Sizing]) -> List<Int> {
+  require room <= max_number
   spec rest = room - asked.sum(each => each.fixed_size())
   spec total_weight = asked.sum(each => each.weight())
   claim if succeeds { result.size == asked.size and result.sum() == room }
@@ -48,6 +56,10 @@ pub fn divide(room: Int, asked: [Sizing]) -> List<Int> {
 
   claim if succeeds {
     every i in 0..asked.size { is_due(result[i], asked[i], rest, total_weight) }
+  }
+
+  claim if succeeds {
+    every i in 0..asked.size { result[i] == due_size(room, asked, i) }
   }
 
   // Sizes that add up are never refused, and nor are shares that are each due at least 1 mm.
@@ -61,12 +73,13 @@ pub fn divide(room: Int, asked: [Sizing]) -> List<Int> {
   if fixed_total > room { fail Misfit.overfull }
 
   weights = asked.map(each => each.weight())
-  shares = WholeMillimeters.units(room - fixed_total).split_by_weights(weights) else {
+  if weights.sum() == 0 {
     if fixed_total < room { fail Misfit.unfilled }
     return asked.map(each => each.fixed_size())
   }
 
-  sizes = List.filled_by(asked.size, i => asked[i].fixed_size() + shares[i].units)
+  shares = share_out(room - fixed_total, weights)
+  sizes = List.filled_by(asked.size, i => asked[i].fixed_size() + shares[i])
   if sizes.find(0) is some(at) { fail Misfit.starved(at) }
   sizes
 }

@@ -1,7 +1,7 @@
 // Splits one extent into the openings of a division, with a bar between each two.
 import ./geometry { Extent }
 import ./problem { Problem }
-import ./sizing { Misfit, divide, is_due }
+import ./sizing { Misfit, divide, due_size, is_due }
 import ./window { Division }
 
 // Whether one bar, and nothing else, lies between `previous` and `part`.
@@ -27,10 +27,12 @@ pub spec fn tiles(parts: [Extent], whole: Extent) -> Bool {
 pub spec fn is_as_asked(parts: [Extent], division: Division, space: Int) -> Bool {
   bars = division.bars
   asked = division.openings.map(opening => opening.sizing)
-  rest = space - bars.sum(bar => bar.width) - asked.sum(each => each.fixed_size())
+  room = space - bars.sum(bar => bar.width)
+  rest = room - asked.sum(each => each.fixed_size())
   total_weight = asked.sum(each => each.weight())
   parts.size == asked.size
     and (every i in 0..bars.size { parts[i].after == bars[i] })
+    and (every i in 0..parts.size { parts[i].size == due_size(room, asked, i) })
     and every i in 0..parts.size { is_due(parts[i].size, asked[i], rest, total_weight) }
 }
 
