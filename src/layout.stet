@@ -1,7 +1,7 @@
 // Works out where every opening of a window is.
 import ./geometry { Axis, Cell, Extent }
 import ./problem { Problem }
-import ./sizing { Length }
+import ./sizing { Length, adds_up, due_size }
 import ./split { is_as_asked, split, tiles }
 import ./window { Division, Outline, Window }
 
@@ -45,7 +45,39 @@ pub spec fn fills(extent: Extent, outline: Outline) -> Bool {
     and outline.before.width + extent.size + outline.after.width == outline.size
 }
 
+// The visible size of an opening, as the rules give it.
+pub spec data Space { width: Int, height: Int }
+
+pub spec fn Space.along(self, axis: Axis) -> Int {
+  if axis is :across { @width } else { @height }
+}
+
+pub spec fn Space.part(self, division: Division, at: Int) -> Space {
+  require 0 <= at < division.openings.size
+
+  size = due_size(division.room_in(@along(division.axis)), division.sizings(), at)
+  match division.axis {
+    :across => Space { width: size, height: @height }
+    :down => Space { width: @width, height: size }
+  }
+}
+
+pub spec fn space_inside(window: Window) -> Space {
+  Space { width: window.across.inside_size(), height: window.down.inside_size() }
+}
+
+// Whether, at every depth, the sizes add up and each opening is at least 1 mm each way.
+pub spec fn is_possible(space: Space, asked: Division?) -> Bool {
+  if space.width < 1 or space.height < 1 { return false }
+  division = asked else return true
+  adds_up(division.room_in(space.along(division.axis)), division.sizings())
+    and every i in 0..division.openings.size {
+      is_possible(space.part(division, i), division.openings[i].division)
+    }
+}
+
 pub fn lay_out(window: Window) -> Layout {
+  claim succeeds == is_possible(space_inside(window), window.division)
   claim if succeeds {
     fills(result.cell.across, window.across) and fills(result.cell.down, window.down)
   }
@@ -68,6 +100,8 @@ fn inside_of(outline: Outline, axis: Axis) -> Extent {
 }
 
 fn lay_out_cell(cell: Cell, asked: Division?) -> Layout {
+  spec space = Space { width: cell.across.size, height: cell.down.size }
+  claim succeeds == is_possible(space, asked)
   claim if succeeds { result.cell == cell and matches(result, asked) }
 
   division = asked else return Layout { cell, divided: none }
@@ -79,6 +113,10 @@ fn lay_out_cell(cell: Cell, asked: Division?) -> Layout {
     invariant every k in 0..i {
       parts[k].cell == cell.narrowed(axis, extents[k])
         and matches(parts[k], division.openings[k].division)
+    }
+
+    invariant every k in 0..i {
+      is_possible(space.part(division, k), division.openings[k].division)
     }
 
     parts.push(lay_out_cell(cell.narrowed(axis, extent), division.openings[i].division))

@@ -44,11 +44,22 @@ pub spec fn due_size(room: Int, asked: [Sizing], at: Int) -> Int {
   }
 }
 
+// Whether the fixed sizes fill the room exactly, or leave some of it and a share to take that.
+pub spec fn adds_up(room: Int, asked: [Sizing]) -> Bool {
+  fixed_total = asked.sum(each => each.fixed_size())
+  fixed_total == room or (fixed_total < room and asked.any(each => each is :share(_)))
+}
+
+pub spec fn fits(room: Int, asked: [Sizing]) -> Bool {
+  adds_up(room, asked) and every i in 0..asked.size { due_size(room, asked, i) >= 1 }
+}
+
 // Returns each opening's size. `room` is the space that's left once the bars are taken out.
 pub fn divide(room: Int, asked: [Sizing]) -> List<Int> {
   require room <= max_number
   spec rest = room - asked.sum(each => each.fixed_size())
   spec total_weight = asked.sum(each => each.weight())
+  claim succeeds == fits(room, asked)
   claim if succeeds { result.size == asked.size and result.sum() == room }
   claim if succeeds {
     every size in result { size >= 1 }

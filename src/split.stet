@@ -1,7 +1,7 @@
 // Splits one extent into the openings of a division, with a bar between each two.
 import ./geometry { Extent }
 import ./problem { Problem }
-import ./sizing { Misfit, divide, due_size, is_due }
+import ./sizing { Misfit, divide, due_size, fits, is_due }
 import ./window { Division }
 
 // Whether one bar, and nothing else, lies between `previous` and `part`.
@@ -26,8 +26,8 @@ pub spec fn tiles(parts: [Extent], whole: Extent) -> Bool {
 // Whether `parts` have the bars and the sizes that `division` asks for in `space` millimeters.
 pub spec fn is_as_asked(parts: [Extent], division: Division, space: Int) -> Bool {
   bars = division.bars
-  asked = division.openings.map(opening => opening.sizing)
-  room = space - bars.sum(bar => bar.width)
+  asked = division.sizings()
+  room = division.room_in(space)
   rest = room - asked.sum(each => each.fixed_size())
   total_weight = asked.sum(each => each.weight())
   parts.size == asked.size
@@ -37,6 +37,7 @@ pub spec fn is_as_asked(parts: [Extent], division: Division, space: Int) -> Bool
 }
 
 pub fn split(whole: Extent, division: Division) -> List<Extent> {
+  claim succeeds == fits(division.room_in(whole.size), division.sizings())
   claim if succeeds {
     tiles(result, whole) and is_as_asked(result, division, whole.size)
   }
