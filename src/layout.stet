@@ -1,8 +1,8 @@
 // Works out where every opening of a window is.
 import ./geometry { Axis, Cell, Extent }
-import ./problem { Problem }
-import ./sizing { Length, adds_up, due_size }
-import ./split { is_as_asked, split, tiles }
+import ./problem { Problem, Span }
+import ./sizing { Length, adds_up, due_size, fits }
+import ./split { is_as_asked, marks_misfit, split, tiles }
 import ./window { Division, Outline, Window }
 
 // An opening and all that's inside it. It's one pane unless it's divided.
@@ -76,8 +76,32 @@ pub spec fn is_possible(space: Space, asked: Division?) -> Bool {
     }
 }
 
+// Whether `spot` is on a misfit in this division or in one inside it. A division is only blamed for
+// the space that it really has, so all those around it have to fit.
+pub spec fn marks_fault(spot: Span, space: Space, asked: Division?) -> Bool {
+  division = asked else return false
+  size = space.along(division.axis)
+  if not fits(division.room_in(size), division.sizings()) {
+    return marks_misfit(spot, division, size)
+  }
+
+  any i in 0..division.openings.size {
+    marks_fault(spot, space.part(division, i), division.openings[i].division)
+  }
+}
+
+// Whether `spot` is on a size that the frame uses up, or else on a division or share that's at
+// fault.
+pub spec fn marks_impossible(spot: Span, window: Window) -> Bool {
+  space = space_inside(window)
+  if space.width < 1 { return spot == window.across.span }
+  if space.height < 1 { return spot == window.down.span }
+  marks_fault(spot, space, window.division)
+}
+
 pub fn lay_out(window: Window) -> Layout {
   claim succeeds == is_possible(space_inside(window), window.division)
+  claim if fails problem { marks_impossible(problem.span, window) }
   claim if succeeds {
     fills(result.cell.across, window.across) and fills(result.cell.down, window.down)
   }
@@ -102,6 +126,7 @@ fn inside_of(outline: Outline, axis: Axis) -> Extent {
 fn lay_out_cell(cell: Cell, asked: Division?) -> Layout {
   spec space = Space { width: cell.across.size, height: cell.down.size }
   claim succeeds == is_possible(space, asked)
+  claim if fails problem { marks_fault(problem.span, space, asked) }
   claim if succeeds { result.cell == cell and matches(result, asked) }
 
   division = asked else return Layout { cell, divided: none }

@@ -39,6 +39,14 @@ test "the frame has to leave an opening" {
   }
 }
 
+test "a nested division that's too tight points to its own share" {
+  spot = Span { start: 7, end: 8 }
+  var inner = halves(:across, none)
+  inner.openings[1].span = spot
+  expect lay_out(square(194, halves(:across, inner))) succeeds
+  expect lay_out(square(193, halves(:across, inner))) fails Problem { span: at, .. } and at == spot
+}
+
 test "panes are numbered by their place in each division" {
   panes = list_panes(lay_out(square(1000, halves(:across, halves(:down, none)))))
   expect panes.map(pane => pane.number) == ["1", "2.1", "2.2"]

@@ -60,6 +60,9 @@ pub fn divide(room: Int, asked: [Sizing]) -> List<Int> {
   spec rest = room - asked.sum(each => each.fixed_size())
   spec total_weight = asked.sum(each => each.weight())
   claim succeeds == fits(room, asked)
+  claim (fails :overfull) == (rest < 0)
+  claim (fails :unfilled) == (rest > 0 and total_weight == 0)
+  claim if fails :starved(at) { at < asked.size and due_size(room, asked, at) == 0 }
   claim if succeeds { result.size == asked.size and result.sum() == room }
   claim if succeeds {
     every size in result { size >= 1 }

@@ -1,7 +1,7 @@
 // Splits one extent into the openings of a division, with a bar between each two.
 import ./geometry { Extent }
-import ./problem { Problem }
-import ./sizing { Misfit, divide, due_size, fits, is_due }
+import ./problem { Problem, Span }
+import ./sizing { Misfit, adds_up, divide, due_size, fits, is_due }
 import ./window { Division }
 
 // Whether one bar, and nothing else, lies between `previous` and `part`.
@@ -36,8 +36,19 @@ pub spec fn is_as_asked(parts: [Extent], division: Division, space: Int) -> Bool
     and every i in 0..parts.size { is_due(parts[i].size, asked[i], rest, total_weight) }
 }
 
+// Whether `spot` is on a division that doesn't add up, or else on a share of it that gets nothing.
+pub spec fn marks_misfit(spot: Span, division: Division, space: Int) -> Bool {
+  asked = division.sizings()
+  room = division.room_in(space)
+  if not adds_up(room, asked) { return spot == division.span }
+  any i in 0..asked.size {
+    spot == division.openings[i].span and due_size(room, asked, i) == 0
+  }
+}
+
 pub fn split(whole: Extent, division: Division) -> List<Extent> {
   claim succeeds == fits(division.room_in(whole.size), division.sizings())
+  claim if fails problem { marks_misfit(problem.span, division, whole.size) }
   claim if succeeds {
     tiles(result, whole) and is_as_asked(result, division, whole.size)
   }
