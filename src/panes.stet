@@ -7,7 +7,9 @@ import ./split { tiles }
 pub data Pane { number: Text, cell: Cell }
 
 // Returns the number of the opening at `index` in `parent`, which is empty for the whole window.
-pub fn number_in(parent: Str, index: Int) -> Text {
+pub fn number_in(parent: Str, index: Size) -> Text {
+  claim result == prefix_of(parent) + decimal(index + 1)
+
   if parent.is_empty() { "{index + 1}" } else { "{parent}.{index + 1}" }
 }
 
@@ -15,6 +17,21 @@ pub fn number_in(parent: Str, index: Int) -> Text {
 pub spec fn undivided(layout: Layout) -> [Cell] {
   divided = layout.divided else return [layout.cell]
   divided.parts.flat_map(part => undivided(part))
+}
+
+// Whether `pane` is the opening that its number leads to, where `layout` has the number `number`.
+pub spec fn is_numbered(pane: Pane, layout: Layout, number: [u8]) -> Bool {
+  divided = layout.divided
+    else return pane.cell == layout.cell
+      and pane.number == if number.size == 0 { "1".bytes } else { number }
+  any i in 0..divided.parts.size {
+    is_numbered(pane, divided.parts[i], prefix_of(number) + decimal(i + 1))
+  }
+}
+
+// What the numbers of all the openings inside opening `number` start with.
+pub spec fn prefix_of(number: [u8]) -> [u8] {
+  if number.size == 0 { [] } else { number + ['.'] }
 }
 
 pub spec fn is_between(inner: Extent, outer: Extent) -> Bool {
@@ -34,6 +51,12 @@ pub spec fn is_clear_of(first: Cell, second: Cell) -> Bool {
 
 pub fn list_panes(layout: Layout, number: Str = "") -> List<Pane> {
   claim result.map(pane => pane.cell) == undivided(layout)
+  claim every pane in result { is_numbered(pane, layout, number) }
+  claim every j in 0..result.size {
+    every i in 0..j { result[i].number != result[j].number }
+  }
+
+  claim every pane in result { is_under(pane.number, number) }
   claim every pane in result { is_within(pane.cell, layout.cell) }
   claim every j in 0..result.size {
     every i in 0..j { is_clear_of(result[i].cell, result[j].cell) }
@@ -54,11 +77,48 @@ pub fn list_panes(layout: Layout, number: Str = "") -> List<Pane> {
       at > 0 and pane.cell.along(axis).glass_end() <= parts[at - 1].cell.along(axis).glass_end()
     }
 
+    invariant every pane in panes {
+      is_numbered(pane, layout, number) and is_under(pane.number, number)
+    }
+
+    invariant every pane in panes { place_in(pane.number, number) <= at }
+    invariant every j in 0..panes.size {
+      every i in 0..j { panes[i].number != panes[j].number }
+    }
+
     proof part_fits(divided, layout.cell, at)
-    panes.append(list_panes(part, number_in(number, at)))
+    inside = list_panes(part, number_in(number, at))
+    prove every pane in inside {
+      is_under(pane.number, number) and place_in(pane.number, number) == at + 1
+    } by {
+      place_reads_back(pane.number, number, at + 1)
+    }
+
+    panes.append(inside)
   }
 
   panes
+}
+
+// Whether `number` is `parent` itself, or that of an opening inside it.
+spec fn is_under(number: [u8], parent: [u8]) -> Bool {
+  prefix_of(parent).is_prefix_of(number + ['.'])
+}
+
+// Reads the place in `parent` that `number` gives. Two numbers differ if these do.
+spec fn place_in(number: [u8], parent: [u8]) -> Int {
+  start = min(prefix_of(parent).size, number.size)
+  value_of_digits(number[start..number.skip(start, ascii_set("0123456789"))], 10)
+}
+
+proof fn place_reads_back(number: [u8], parent: [u8], place: Int) {
+  require place >= 1, is_under(number, prefix_of(parent) + decimal(place))
+  claim is_under(number, parent) and place_in(number, parent) == place
+
+  spec start = prefix_of(parent).size
+  prove decimal(place).size > 0
+  prove appears_at(number, decimal(place), start)
+  number_reads_back_at(number, start, place)
 }
 
 proof fn part_fits(divided: Divided, whole: Cell, at: Int) {
