@@ -6,6 +6,7 @@ import io
 import system
 import ./layout { lay_out }
 import ./notation { parse }
+import ./problem { Problem }
 import ./report { report }
 
 // Prints the glass cutting sizes for a window, in millimeters. For example:
@@ -31,11 +32,39 @@ fn read_line(options: Options) -> Text {
   bytes.utf8_lossy().trim_prefix("\u{feff}").trim_end()
 }
 
+spec fn mistake_in(line: Str) -> Problem? {
+  _ = lay_out(parse(line)) catch problem { return problem }
+  none
+}
+
 fn main() -> u8 {
   // Apart from the help, nothing goes to standard output unless the whole line has been parsed and
   // laid out.
   claim before io.write_stdout(_) { parse returned _ and lay_out returned _ }
   claim never uses Stdout except [io.write_stdout, cli.read, cli.report]
+
+  // What goes there is the report for the line that was read, once.
+  claim before io.write_stdout(text) {
+    last read_line(_) returned line and text == report(lay_out(parse(line)))
+  }
+
+  claim io.write_stdout.calls.size <= 1
+
+  // A possible window is always printed, and the exit code says whether that worked.
+  claim after read_line(_) returned line {
+    if mistake_in(line) is none { io.write_stdout called }
+  }
+
+  claim if io.write_stdout returned _ { result == 0 }
+  claim if io.write_stdout failed _ { result == 3 }
+
+  // A mistake is always shown, with exit code 1.
+  claim after read_line(_) returned line {
+    if mistake_in(line) is some(problem) {
+      result == 1
+        and any io.print_error(text) returned _ { text == "glasscut: {problem.describe(line)}" }
+    }
+  }
 
   options = cli.read<Options>("glasscut") catch e { return cli.report(e) }
   line = read_line(options) catch e { return io.report(2, "glasscut: {e}") }

@@ -1,16 +1,56 @@
 // Writes the cutting list, and the sums that account for every millimeter.
 import unicode
-import ./geometry { Axis }
+import ./geometry { Axis, Extent }
 import ./layout { Layout }
-import ./panes { list_panes, number_in }
+import ./panes { Pane, list_panes, number_in }
 
-pub fn report(layout: Layout) -> Text { "{cutting_list(layout)}\n{sums(layout)}" }
+const list_title = "Cutting list (mm)\n"
+const list_columns: [unicode.Align; 7] = [:left, :right, :right, :right, :right, :right, :right]
 
-fn cutting_list(layout: Layout) -> Text {
+pub fn report(layout: Layout) -> Text {
+  claim any rows: List<List<Text>> {
+    lists(rows, list_panes(layout))
+      and result == list_title + unicode.format_table(rows, list_columns) + "\n" + sums(layout)
+  }
+
+  cutting_list = unicode.format_table(pane_rows(list_panes(layout)), list_columns)
+  "{list_title}{cutting_list}\n{sums(layout)}"
+}
+
+// Whether `rows` are the headings, and then one for each pane, in order.
+spec fn lists(rows: [List<Text>], panes: [Pane]) -> Bool {
+  rows.size == 1 + panes.size and every i, pane in panes { is_row_for(rows[1 + i], rows[0], pane) }
+}
+
+spec fn cut_along(extent: Extent) -> Int {
+  extent.size
+    + extent.before.rebate
+    - extent.before.clearance
+    + extent.after.rebate
+    - extent.after.clearance
+}
+
+// Whether `row` has the right figure for `pane` under each of the `headings`.
+spec fn is_row_for(row: [Text], headings: [Text], pane: Pane) -> Bool {
+  (across, down) = (pane.cell.across, pane.cell.down)
+  row.size == headings.size
+    and row.size == 7
+    and (headings[0] == "Pane" and row[0] == pane.number)
+    and (headings[1] == "Cut width" and row[1] == "{cut_along(across)}")
+    and (headings[2] == "Cut height" and row[2] == "{cut_along(down)}")
+    and (headings[3] == "Visible width" and row[3] == "{across.size}")
+    and (headings[4] == "Visible height" and row[4] == "{down.size}")
+    and (headings[5] == "Left" and row[5] == "{across.start}")
+    and (headings[6] == "Top" and row[6] == "{down.start}")
+}
+
+fn pane_rows(panes: [Pane]) -> List<List<Text>> {
+  claim lists(result, panes)
+
   var rows: List<List<Text>> = [
     ["Pane", "Cut width", "Cut height", "Visible width", "Visible height", "Left", "Top"],
   ]
-  for pane in list_panes(layout) {
+  for pane in panes {
     (across, down) = (pane.cell.across, pane.cell.down)
     sizes: [Int; 6] = [
       across.cut_size(),
@@ -23,8 +63,7 @@ fn cutting_list(layout: Layout) -> Text {
     rows.push([pane.number] + sizes.map(size => "{size}"))
   }
 
-  "Cutting list (mm)\n"
-    + unicode.format_table(rows, [:left, :right, :right, :right, :right, :right, :right])
+  rows
 }
 
 fn sums(layout: Layout) -> Text {
