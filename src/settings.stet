@@ -63,14 +63,72 @@ fn expect_equals_sign(edit tokens: Tokens) {
   _ = tokens.skip_blanks()
 }
 
+// The numbers that apply to one side of the frame or to one bar, and how many rebates it has.
+pub spec data Applied { width: Number?, rebate: Number?, clearance: Number?, rebate_count: Int }
+
+pub spec fn Settings.for_side(self, side: Member) -> Applied {
+  @applied(@sections.get(side), @sections.get(:frame), 1)
+}
+
+pub spec fn Settings.for_bar(self, axis: Axis, own: Section?) -> Applied {
+  @applied(own, @sections.get(if axis is :across { :mullion } else { :transom }), 2)
+}
+
+// An edge's own number comes first, then its kind's, and then the window's.
+spec fn Settings.applied(self, own: Section?, kind: Section?, rebate_count: Int) -> Applied {
+  var applied = Applied { width: none, rebate: @rebate, clearance: @clearance, rebate_count }
+  if kind is some(section) { applied = applied.overridden_by(section) }
+  if own is some(section) { applied = applied.overridden_by(section) }
+  applied
+}
+
+spec fn Applied.overridden_by(self, section: Section) -> Applied {
+  Applied {
+    ..self,
+    width: section.width,
+    rebate: section.rebate else @rebate,
+    clearance: section.clearance else @clearance,
+  }
+}
+
+pub spec fn Applied.gives(self, profile: Profile) -> Bool {
+  @width?.value == profile.width
+    and @rebate?.value == profile.rebate
+    and @clearance?.value == profile.clearance
+}
+
+// Whether nothing is missing, the glass is held, and at least 1 mm is left behind the rebates.
+pub spec fn Applied.holds_glass(self) -> Bool {
+  (some(width), some(rebate), some(clearance)) = (@width, @rebate, @clearance) else return false
+  clearance.value < rebate.value and @rebate_count * rebate.value < width.value
+}
+
+// Whether `spot` is on the number that's wrong. If one is missing, it's on the width, or on
+// `needed_at` if there isn't even that.
+pub spec fn Applied.marks_fault(self, spot: Span, needed_at: Span) -> Bool {
+  width = @width else return spot == needed_at
+  (some(rebate), some(clearance)) = (@rebate, @clearance) else return spot == width.span
+  (spot == rebate.span and rebate.value == 0)
+    or (spot == clearance.span and clearance.value >= rebate.value > 0)
+    or (spot == width.span and width.value <= @rebate_count * rebate.value)
+}
+
 // `needed_at` is the spot to point to if nothing gives this side of the frame a width.
 pub fn Settings.side(self, side: Member, needed_at: Span) -> Profile {
+  spec applied = @for_side(side)
+  claim if applied.holds_glass() { succeeds and applied.gives(result) } else { fails }
+  claim if fails problem { applied.marks_fault(problem.span, needed_at) }
+
   own = @sections.get(side)
   @profile(own, :frame, if own is none { "frame" } else { side.noun }, needed_at)
 }
 
 // `own` is the profile that's written after this one bar, if it has one.
 pub fn Settings.bar(self, axis: Axis, own: Section?, needed_at: Span) -> Bar {
+  spec applied = @for_bar(axis, own)
+  claim if applied.holds_glass() { succeeds and applied.gives(result) } else { fails }
+  claim if fails problem { applied.marks_fault(problem.span, needed_at) }
+
   @profile(own, bar_along(axis), axis.bar, needed_at)
 }
 
