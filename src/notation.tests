@@ -26,6 +26,15 @@ test "a window has a size and a frame" {
   expect window.division is none
 }
 
+test "a setting that starts with r or c needs no blank after a profile" {
+  expect parse("900x600frame=50rebate=12left=60clearance=3head=70r15right=80").across == Outline {
+    size: 900,
+    before: Profile { width: 60, rebate: 12, clearance: 3 },
+    after: Profile { width: 80, rebate: 12, clearance: 3 },
+    span: Span { start: 0, end: 3 },
+  }
+}
+
 test "a bad size is refused" {
   expect_refused("«»", "expected the window's width, but found the end of the line")
   expect_refused("900 «600»", `expected "x", but found "600"`)

@@ -9,8 +9,8 @@ pub type Section { width: Number, rebate: Number?, clearance: Number? }
 pub fn read_section(edit tokens: Tokens) -> Section {
   _ = tokens.skip_blanks()
   width = tokens.number("a width")
-  rebate: Number? = if tokens.eat("r") { tokens.number("a rebate") } else { none }
-  clearance: Number? = if tokens.eat("c") { tokens.number("a clearance") } else { none }
+  rebate: Number? = if tokens.eat_suffix("r") { tokens.number("a rebate") } else { none }
+  clearance: Number? = if tokens.eat_suffix("c") { tokens.number("a clearance") } else { none }
   Section { width, rebate, clearance }
 }
 

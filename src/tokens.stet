@@ -44,6 +44,12 @@ pub fn Tokens.eat_token(edit self, mark: Str) -> Bool {
   @eat(mark)
 }
 
+// Reads the "r" or the "c" of a profile, unless it's only the start of a word such as "rebate".
+pub fn Tokens.eat_suffix(edit self, letter: Str) -> Bool {
+  starts_word = @scanner.rest.get(letter.size) is some(next) and letters.has(next)
+  not starts_word and @eat(letter)
+}
+
 // Returns an empty text if no letter comes next.
 pub fn Tokens.word(edit self) -> Text { @scanner.eat_while(letters) }
 
