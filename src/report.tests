@@ -1,14 +1,19 @@
 // Compares all that's printed with a plain model, which makes up a window and works out its report
-// from README.md's words. The model calls none of the program's code.
+// from README.md's words, or else the spot of its error. The model calls none of the program's
+// code.
 import random
 import ./layout { lay_out }
 import ./notation { parse }
+import ./problem { Problem, Span }
 
 // Each array has one item for the width and one for the height. A lap is how far the glass reaches
 // past an edge.
 data Area { start: [Int; 2], size: [Int; 2], lap_before: [Int; 2], lap_after: [Int; 2] }
 
-data Timber { text: Text, width: Int, lap: Int }
+// `text` is the timber's own profile, and is empty if it has none.
+data Timber { text: Text, width: Int, rebate: Int, clearance: Int }
+
+fn Timber.lap(self) -> Int { @rebate - @clearance }
 
 const dimensions = ["width", "height"]
 
@@ -17,36 +22,89 @@ type Model {
   line: Text = "",
   panes: List<Text> = [],
   sums: List<Text> = [],
-  is_possible: Bool = true,
+  bar_kinds: List<Timber> = [],  // the mullion and the transom
+  spot: Span? = none,            // where the first impossible size is written
 }
 
-fn Model.timber(edit self) -> Timber {
-  (clearance, lap) = (@rng.below(4), 1 + @rng.below(9))
-  rebate = clearance + lap
-  width = 2 * rebate + 1 + @rng.below(20)
-  Timber { text: "{width}r{rebate}c{clearance}", width, lap }
+// Any width from here has room for any rebates, and any rebate for any clearance.
+fn Model.any_timber(edit self) -> Timber {
+  (width, rebate, clearance) = (25 + @rng.below(20), 4 + @rng.below(9), @rng.below(4))
+  Timber { text: "{width}", width, rebate, clearance }
+}
+
+// Returns a timber with a profile of its own, which takes what it leaves out from `wider`.
+fn Model.own_timber(edit self, wider: Timber) -> Timber {
+  var timber = @any_timber()
+  if @rng.below(2) == 0 {
+    timber.text.add("r{timber.rebate}")
+  } else {
+    timber.rebate = wider.rebate
+  }
+
+  if @rng.below(2) == 0 {
+    timber.text.add("c{timber.clearance}")
+  } else {
+    timber.clearance = wider.clearance
+  }
+
+  timber
+}
+
+fn Model.timber(edit self, kind: Timber) -> Timber {
+  if @rng.below(2) == 0 { @own_timber(kind) } else { Timber { ..kind, text: "" } }
+}
+
+// Adds `token` to the line after some blanks or none, and returns where it is.
+fn Model.write(edit self, token: Str) -> Span {
+  @line.add(["", "", " ", " \t"][@rng.below(4)])
+  @line.add(token)
+  Span { start: @line.size - token.size, end: @line.size }
+}
+
+fn Model.write_settings(edit self, take settings: List<(Text, Text)>) {
+  @rng.shuffle(edit settings)
+  for (name, value) in settings {
+    if value.is_empty() { continue }
+    for token in [name, "=", value] { _ = @write(token) }
+  }
 }
 
 fn Model.window(edit self) {
   (width, height) = (50 + @rng.below(3000), 50 + @rng.below(3000))
-  (left, right, head, sill) = (@timber(), @timber(), @timber(), @timber())
-  @line = "{width}x{height} left={left.text} right={right.text} head={head.text} sill={sill.text} "
+  whole = @any_timber()
+  (frame, mullion, transom) = (@own_timber(whole), @own_timber(whole), @own_timber(whole))
+  (left, right, head, sill) = (@timber(frame), @timber(frame), @timber(frame), @timber(frame))
+  @bar_kinds = [mullion, transom]
+
+  (width_span, _, height_span) = (@write("{width}"), @write("x"), @write("{height}"))
+  @write_settings([
+    ("rebate", "{whole.rebate}"),
+    ("clearance", "{whole.clearance}"),
+    ("frame", frame.text),
+    ("mullion", mullion.text),
+    ("transom", transom.text),
+    ("left", left.text),
+    ("right", right.text),
+    ("head", head.text),
+    ("sill", sill.text),
+  ])
+
   size = [width - left.width - right.width, height - head.width - sill.width]
+  if size[0] < 1 { @spot = width_span } else if size[1] < 1 { @spot = height_span }
   @sums.push("Outside width {width} = ({left.width}) + {size[0]} + ({right.width})")
   @sums.push("Outside height {height} = ({head.width}) + {size[1]} + ({sill.width})")
   @opening(
     Area {
       start: [left.width, head.width],
       size,
-      lap_before: [left.lap, head.lap],
-      lap_after: [right.lap, sill.lap],
+      lap_before: [left.lap(), head.lap()],
+      lap_after: [right.lap(), sill.lap()],
     },
     [],
   )
 }
 
 fn Model.opening(edit self, area: Area, path: [Text]) {
-  if area.size[0] < 1 or area.size[1] < 1 { @is_possible = false }
   if @rng.below(5) > path.size { return @divide(area, path) }
 
   number = if path.is_empty() { "1" } else { path.join(".") }
@@ -60,7 +118,7 @@ fn Model.divide(edit self, area: Area, path: [Text]) {
   (axis, count) = (@rng.below(2), 2 + @rng.below(3))
   var bars = List<Timber>(), sizes = List<Int>(), weights = List<Int>()
   for i in 0..count {
-    if i > 0 { bars.push(@timber()) }
+    if i > 0 { bars.push(@timber(@bar_kinds[axis])) }
     is_fixed = @rng.below(4) == 0
     sizes.push(if is_fixed { 1 + @rng.below(max(area.size[axis] / count, 1)) } else { 0 })
     weights.push(if is_fixed { 0 } else { 1 + @rng.below(4) })
@@ -74,27 +132,47 @@ fn Model.divide(edit self, area: Area, path: [Text]) {
     sizes[0] -= rest
   }
 
-  if rest < 0 or (rest > 0 and weights.sum() == 0) { @is_possible = false }
   if rest > 0 and weights.sum() > 0 { hand_out(rest, weights, edit sizes) }
+
+  // A division's mistake comes before any inside it, so those are overwritten.
+  is_first = @spot is none
+  adds_up = rest == 0 or (rest > 0 and weights.sum() > 0)
+  var starved: Span? = none
 
   var terms = "{sizes[0]}"
   for i, bar in bars { terms.add(" + ({bar.width}) + {sizes[i + 1]}") }
   name = if path.is_empty() { "Inside" } else { "Opening {path.join(".")}" }
   @sums.push("{name} {dimensions[axis]} {area.size[axis]} = {terms}")
 
-  @line.add("[")
+  start = @write("[").start
   for i in 0..count {
-    if i > 0 { @line.add(" {["|", "--"][axis]}({bars[i - 1].text}) ") }
-    @line.add(if weights[i] == 0 { "{sizes[i]}" } else { "{weights[i]}*" })
+    if i > 0 { @write_bar(axis, bars[i - 1]) }
+    span = @write(match weights[i] {
+      0 => "{sizes[i]}"
+      1 if @rng.below(2) == 0 => "*"
+      else => "{weights[i]}*"
+    })
+
+    if sizes[i] == 0 { starved = starved else span }
+
     var part = area
     part.start[axis] += sizes[..i].sum() + bars[..i].sum(bar => bar.width)
     part.size[axis] = sizes[i]
-    if i > 0 { part.lap_before[axis] = bars[i - 1].lap }
-    if i < count - 1 { part.lap_after[axis] = bars[i].lap }
+    if i > 0 { part.lap_before[axis] = bars[i - 1].lap() }
+    if i < count - 1 { part.lap_after[axis] = bars[i].lap() }
     @opening(part, path + ["{i + 1}"])
   }
 
-  @line.add("]")
+  end = @write("]").end
+  if is_first {
+    @spot = if adds_up { starved else @spot } else { Span { start, end } }
+  }
+}
+
+fn Model.write_bar(edit self, axis: Int, bar: Timber) {
+  _ = @write(["|", "--"][axis])
+  if bar.text.is_empty() { return }
+  for token in ["(", bar.text, ")"] { _ = @write(token) }
 }
 
 fn hand_out(rest: Int, weights: [Int], edit sizes: List<Int>) {
@@ -124,12 +202,13 @@ fn made_up(seed: Int) -> Model {
 fn printed(line: Str) -> Text { report(lay_out(parse(line))) }
 
 test "the report matches a plain model" {
-  var nested = 0, refused = 0
+  var nested = 0, refused = 0, starved = 0
   for seed in 0..1000 {
     model = made_up(seed)
-    if not model.is_possible {
-      expect printed(model.line) fails
+    if model.spot is some(spot) {
+      expect printed(model.line) fails Problem { span, .. } and span == spot
       refused += 1
+      if model.line[spot.end - 1] == '*' { starved += 1 }
       continue
     }
 
@@ -140,7 +219,7 @@ test "the report matches a plain model" {
     if model.sums.size > 4 { nested += 1 }
   }
 
-  expect nested > 100 and refused > 100
+  expect nested > 100 and refused > 100 and starved > 0
 }
 
 test "a damaged line gives a report or points to a spot" (seed: u8, position: u16, new_byte: u8?) {
