@@ -4,6 +4,11 @@ import printf
 // A range of bytes in the line.
 pub data Span { start: Size, end: Size }
 
+// Whether the span lies in `line`, with only ASCII before it, so that its start is also its column.
+pub spec fn Span.is_in(self, line: [u8]) -> Bool {
+  @start <= @end <= line.size and every i in 0..@start { line[i] < 128 }
+}
+
 pub data Problem { span: Span, message: Text }
 
 // With an indent and an ellipsis at each end, this fits a terminal of 80 columns. A line that
