@@ -1,5 +1,6 @@
 // What a line says, by README.md's grammar. Only claims use this, and it shares no code with the
 // parser. Each `at` is a position in the line.
+import ./settings { Member, Section, Settings }
 import ./tokens { Number }
 
 pub spec fn blanks_end(line: [u8], at: Int) -> Int { run_end(line, at, ascii_set(" \t")) }
@@ -26,4 +27,86 @@ pub spec fn is_number_at(line: [u8], at: Int, number: Number) -> Bool {
 // Whether `letter` is at `at`, and doesn't start a longer word.
 pub spec fn has_suffix(line: [u8], at: Int, letter: [u8]) -> Bool {
   appears_at(line, letter, at) and word_end(line, at + letter.size) == at + letter.size
+}
+
+spec fn suffix_end(line: [u8], at: Int, letter: [u8]) -> Int {
+  if has_suffix(line, at, letter) { digits_end(line, at + 1) } else { at }
+}
+
+spec fn is_suffix_at(line: [u8], at: Int, letter: [u8], number: Number?) -> Bool {
+  written = number else return not has_suffix(line, at, letter)
+  has_suffix(line, at, letter) and is_number_at(line, at + 1, written)
+}
+
+pub spec fn section_end(line: [u8], at: Int) -> Int {
+  suffix_end(line, suffix_end(line, digits_end(line, at), "r"), "c")
+}
+
+pub spec fn is_section_at(line: [u8], at: Int, section: Section) -> Bool {
+  width_end = digits_end(line, at)
+  is_number_at(line, at, section.width)
+    and is_suffix_at(line, width_end, "r", section.rebate)
+    and is_suffix_at(line, suffix_end(line, width_end, "r"), "c", section.clearance)
+}
+
+pub spec fn word_at(line: [u8], at: Int) -> [u8] {
+  if 0 <= at <= line.size { line[at..word_end(line, at)] } else { [] }
+}
+
+// These take the start of a setting's name.
+spec fn equals_sign(line: [u8], at: Int) -> Int { blanks_end(line, word_end(line, at)) }
+
+spec fn value_start(line: [u8], at: Int) -> Int { blanks_end(line, equals_sign(line, at) + 1) }
+
+pub spec fn next_setting(line: [u8], at: Int) -> Int {
+  value = value_start(line, at)
+  is_number = word_at(line, at) == "rebate" or word_at(line, at) == "clearance"
+  blanks_end(line, if is_number { digits_end(line, value) } else { section_end(line, value) })
+}
+
+// Where each setting starts, from `at` until something other than a word comes next.
+pub spec fn setting_starts(line: [u8], at: Int) -> [Int] {
+  decreases line.size - at
+
+  if word_at(line, at).size == 0 { return [] }
+  [at] + setting_starts(line, next_setting(line, at))
+}
+
+pub spec fn settings_end(line: [u8], at: Int) -> Int {
+  last = setting_starts(line, at).last() else return at
+  next_setting(line, last)
+}
+
+// Whether the setting that's written at `at` is the one that `settings` has under its name.
+pub spec fn is_setting_at(line: [u8], at: Int, settings: Settings) -> Bool {
+  (name, value) = (word_at(line, at), value_start(line, at))
+  if not appears_at(line, "=", equals_sign(line, at)) { return false }
+  if name == "rebate" {
+    return settings.rebate is some(rebate) and is_number_at(line, value, rebate)
+  }
+
+  if name == "clearance" {
+    return settings.clearance is some(clearance) and is_number_at(line, value, clearance)
+  }
+
+  member_named(name) is some(member)
+    and settings.sections.get(member) is some(section)
+    and is_section_at(line, value, section)
+}
+
+pub spec fn member_named(name: [u8]) -> Member? {
+  Member.all.first_where(member => member.name == name)
+}
+
+pub spec fn has_setting(settings: Settings, name: [u8]) -> Bool {
+  if name == "rebate" { return settings.rebate is not none }
+  if name == "clearance" { return settings.clearance is not none }
+  member_named(name) is some(member) and settings.sections.has(member)
+}
+
+// Whether `settings` has each of the settings that are written at `starts`, and no others.
+pub spec fn are_settings_at(line: [u8], starts: [Int], settings: Settings) -> Bool {
+  (every at in starts { is_setting_at(line, at, settings) }) and every name: Text {
+    not has_setting(settings, name) or any at in starts { word_at(line, at) == name }
+  }
 }

@@ -1,12 +1,25 @@
 // The widths, rebates and clearances at the start of the line, and the profiles that they make.
 import ./geometry { Axis, Bar, Profile }
+import ./grammar {
+  are_settings_at, blanks_end, has_setting, member_named, word_end, is_section_at, is_setting_at,
+  next_setting, section_end, setting_starts, settings_end, word_at,
+}
 import ./problem { Problem, Span }
 import ./tokens { Number, Tokens }
 
 // A profile as it's written, such as 60r15c4. What it leaves out comes from a wider setting.
-pub type Section { width: Number, rebate: Number?, clearance: Number? }
+pub data Section { width: Number, rebate: Number?, clearance: Number? }
 
 pub fn read_section(edit tokens: Tokens) -> Section {
+  spec line = old tokens.line()
+  spec start = blanks_end(line, old tokens.at())
+  claim tokens.line() == line
+  claim if succeeds {
+    is_section_at(line, start, result) and tokens.at() == section_end(line, start)
+  }
+
+  claim if fails problem { problem.span.is_in(line) }
+
   _ = tokens.skip_blanks()
   width = tokens.number("a width")
   rebate: Number? = if tokens.eat_suffix("r") { tokens.number("a rebate") } else { none }
@@ -24,37 +37,97 @@ pub table Member | noun: Str {
   transom        | "transom"
 }
 
-pub type Settings { sections: Map<Member, Section>, rebate: Number?, clearance: Number? }
+pub type Settings {
+  pub readonly sections: Map<Member, Section>,
+  pub readonly rebate: Number?,
+  pub readonly clearance: Number?,
+}
 
 // Reads settings until something other than a word comes next.
 pub fn read_settings(edit tokens: Tokens) -> Settings {
+  spec line = old tokens.line()
+  spec first = blanks_end(line, old tokens.at())
+  claim tokens.line() == line
+  claim if succeeds {
+    are_settings_at(line, setting_starts(line, first), result)
+      and tokens.at() == settings_end(line, first)
+  }
+
+  claim if fails problem { problem.span.is_in(line) }
+
   var settings = Settings { sections: Map(), rebate: none, clearance: none }
   var seen = Set<Text>()
+  spec var done: [Int] = []
   loop {
+    invariant tokens.line() == line
+    invariant blanks_end(line, tokens.at())
+      == if done.last() is some(last) { next_setting(line, last) } else { first }
+    invariant setting_starts(line, first)
+      == done + setting_starts(line, blanks_end(line, tokens.at()))
+    invariant are_settings_at(line, done, settings)
+    invariant every at in done { 0 <= at <= line.size and seen.has(word_at(line, at)) }
+
     start = tokens.skip_blanks()
     name = tokens.word()
     if name.is_empty() { return settings }
 
     span = tokens.span_since(start)
+    prove span.is_in(line)
     if seen.has(name) { fail Problem { span, message: "{name} is set twice" } }
     seen.add(name)
-
-    if Member.from_name(name) is some(member) {
-      expect_equals_sign(edit tokens)
-      settings.sections[member] = read_section(edit tokens)
-    } else if name == "rebate" {
-      expect_equals_sign(edit tokens)
-      settings.rebate = tokens.number("a rebate")
-    } else if name == "clearance" {
-      expect_equals_sign(edit tokens)
-      settings.clearance = tokens.number("a clearance")
-    } else {
-      members = Member.all.map(member => member.name).join(", ")
-      fail Problem {
-        span,
-        message: "\"{name}\" isn't a setting: use {members}, rebate or clearance",
-      }
+    prove name == word_at(line, start)
+    settings.read_value(edit tokens, name, span)
+    prove every at in done {
+      word_at(line, at) != name and is_setting_at(line, at, settings)
     }
+
+    prove setting_starts(line, start) == [start] + setting_starts(line, next_setting(line, start))
+    spec done = done + [start]
+    prove every other: Text {
+      not has_setting(settings, other) or any at in done { word_at(line, at) == other }
+    } by {
+      prove done[done.size - 1] == start
+      cases other == name
+    }
+  }
+}
+
+// Reads the rest of a setting, whose name has just been read at `span`.
+fn Settings.read_value(edit self, edit tokens: Tokens, name: Str, span: Span) {
+  spec line = old tokens.line()
+  proved require span.is_in(tokens.line())
+    and name == word_at(tokens.line(), span.start)
+    and tokens.at() == word_end(tokens.line(), span.start)
+  claim tokens.line() == line
+  claim if succeeds {
+    is_setting_at(line, span.start, self)
+      and blanks_end(line, tokens.at()) == next_setting(line, span.start)
+  }
+
+  claim if fails problem { problem.span.is_in(line) }
+
+  // The other settings are left alone.
+  claim every at in 0..=line.size {
+    word_at(line, at) == name or is_setting_at(line, at, self) == is_setting_at(line, at, old self)
+  }
+
+  claim every other: Text {
+    other == name or has_setting(self, other) == has_setting(old self, other)
+  }
+
+  prove Member.from_name(name) == member_named(name)
+  if Member.from_name(name) is some(member) {
+    expect_equals_sign(edit tokens)
+    @sections[member] = read_section(edit tokens)
+  } else if name == "rebate" {
+    expect_equals_sign(edit tokens)
+    @rebate = tokens.number("a rebate")
+  } else if name == "clearance" {
+    expect_equals_sign(edit tokens)
+    @clearance = tokens.number("a clearance")
+  } else {
+    members = Member.all.map(member => member.name).join(", ")
+    fail Problem { span, message: "\"{name}\" isn't a setting: use {members}, rebate or clearance" }
   }
 }
 
