@@ -1,7 +1,11 @@
 // What a line says, by README.md's grammar. Only claims use this, and it shares no code with the
 // parser. Each `at` is a position in the line.
+import ./geometry { Axis, Profile }
+import ./problem { Span }
 import ./settings { Member, Section, Settings }
+import ./sizing { Sizing }
 import ./tokens { Number }
+import ./window { Division, Opening, Outline, Window }
 
 pub spec fn blanks_end(line: [u8], at: Int) -> Int { run_end(line, at, ascii_set(" \t")) }
 
@@ -109,4 +113,102 @@ pub spec fn are_settings_at(line: [u8], starts: [Int], settings: Settings) -> Bo
   (every at in starts { is_setting_at(line, at, settings) }) and every name: Text {
     not has_setting(settings, name) or any at in starts { word_at(line, at) == name }
   }
+}
+
+// Whether `span` is a whole size or share, and says `sizing`.
+pub spec fn is_sizing_at(line: [u8], span: Span, sizing: Sizing) -> Bool {
+  (start, end) = (span.start, digits_end(line, span.start))
+  if end > line.size { return false }
+  number = value_of_digits(line[start..end], 10)
+  match sizing {
+    :fixed(size) =>
+      start < end and size == number and span.end == end and not appears_at(line, "*", end)
+    :share(weight) => weight == (if start < end { number } else { 1 })
+      and span.end == end + 1
+      and appears_at(line, "*", end)
+  }
+}
+
+// Whether a bar starts at `at`, with only blanks between it and `next`, and its profile is `bar`.
+pub spec fn is_bar_at(
+  line: [u8],
+  at: Int,
+  next: Int,
+  axis: Axis,
+  bar: Profile,
+  settings: Settings,
+) -> Bool {
+  mark: [u8] = if axis is :across { "|" } else { "--" }
+  open = blanks_end(line, at + mark.size)
+  if not appears_at(line, mark, at) { return false }
+  if not appears_at(line, "(", open) {
+    return next == open and settings.for_bar(axis, none).gives(bar)
+  }
+
+  start = blanks_end(line, open + 1)
+  close = blanks_end(line, section_end(line, start))
+  appears_at(line, ")", close) and next == blanks_end(line, close + 1) and any own: Section {
+    is_section_at(line, start, own) and settings.for_bar(axis, own).gives(bar)
+  }
+}
+
+// Where the next token starts, after something that ends at `end` and may have a division.
+pub spec fn next_after(line: [u8], end: Int, division: Division?) -> Int {
+  blanks_end(line, if division is some(written) { Int(written.span.end) } else { end })
+}
+
+pub spec fn after_opening(line: [u8], opening: Opening) -> Int {
+  next_after(line, opening.span.end, opening.division)
+}
+
+pub spec fn is_opening(line: [u8], opening: Opening, settings: Settings) -> Bool {
+  is_sizing_at(line, opening.span, opening.sizing)
+    and is_division_at(line, blanks_end(line, opening.span.end), opening.division, settings)
+}
+
+// Whether the brackets at `at` hold `written` and nothing else, or there are none if it's none.
+pub spec fn is_division_at(line: [u8], at: Int, written: Division?, settings: Settings) -> Bool {
+  division = written else return not appears_at(line, "[", at)
+  Division { axis, openings, bars, span } = division
+  close = after_opening(line, openings[bars.size])
+  appears_at(line, "[", at)
+    and appears_at(line, "]", close)
+    and span.start == at
+    and span.end == close + 1
+    and at < close
+    and bars.size > 0
+    and openings[0].span.start == blanks_end(line, at + 1)
+    and (every opening in openings { is_opening(line, opening, settings) })
+    and every i, bar in bars {
+      is_bar_at(
+        line,
+        after_opening(line, openings[i]),
+        openings[i + 1].span.start,
+        axis,
+        bar,
+        settings,
+      )
+    }
+}
+
+spec fn is_size_at(line: [u8], at: Int, outline: Outline) -> Bool {
+  is_number_at(line, at, Number { value: outline.size, span: outline.span })
+}
+
+// Whether `line`, from its start to its end, says `window` with these `settings`.
+pub spec fn says(line: [u8], window: Window, settings: Settings) -> Bool {
+  Window { across, down, division } = window
+  times = blanks_end(line, across.span.end)
+  first_setting = blanks_end(line, down.span.end)
+  bracket = settings_end(line, first_setting)
+  is_size_at(line, blanks_end(line, 0), across)
+    and appears_at(line, "x", times)
+    and is_size_at(line, blanks_end(line, times + 1), down)
+    and are_settings_at(line, setting_starts(line, first_setting), settings)
+    and settings.for_side(:left).gives(across.before)
+    and settings.for_side(:right).gives(across.after)
+    and settings.for_side(:head).gives(down.before)
+    and settings.for_side(:sill).gives(down.after)
+    and is_division_at(line, bracket, division, settings)
+    and next_after(line, bracket, division) == line.size
 }

@@ -1,5 +1,8 @@
 // Parses one line of the notation. README.md has the grammar.
 import ./geometry { Axis, Bar }
+import ./grammar {
+  after_opening, blanks_end, is_bar_at, is_division_at, is_opening, is_sizing_at, next_after, says,
+}
 import ./problem { Problem, Span }
 import ./settings { Section, Settings, read_section, read_settings }
 import ./sizing { Sizing }
@@ -10,6 +13,10 @@ import ./window { Division, Opening, Outline, Window }
 const max_nesting = 1000
 
 pub fn parse(line: Str) -> Window {
+  claim if succeeds {
+    any settings: Settings { says(line, result, settings) }
+  }
+
   var tokens = Tokens.new(line)
   start = tokens.skip_blanks()
   width = tokens.number("the window's width")
@@ -49,18 +56,52 @@ pub fn parse(line: Str) -> Window {
 }
 
 fn parse_any_division(edit tokens: Tokens, settings: Settings) -> Division? {
+  spec line = old tokens.line()
+  claim tokens.line() == line
+  claim if succeeds {
+    is_division_at(line, blanks_end(line, old tokens.at()), result, settings)
+      and blanks_end(line, tokens.at()) == next_after(line, old tokens.at(), result)
+      and tokens.at() >= old tokens.at()
+  }
+
   if tokens.eat_token("[") { parse_division(edit tokens, settings) } else { none }
 }
 
 // Parses what follows a "[".
 fn parse_division(edit tokens: Tokens, settings: Settings) -> Division {
   max_depth max_nesting
+  proved require appears_at(tokens.line(), "[", tokens.at() - 1)
+  spec line = old tokens.line()
+  claim tokens.line() == line
+  claim if succeeds {
+    is_division_at(line, old tokens.at() - 1, result, settings) and tokens.at() == result.span.end
+  }
 
   start = tokens.last_mark().start
   var openings: List<Opening> = [parse_opening(edit tokens, settings)]
   var bars = List<Bar>()
   var axis: Axis? = none
   while not tokens.eat_token("]") {
+    invariant tokens.line() == line
+      and openings.size == bars.size + 1
+      and (axis is none) == (bars.size == 0)
+      and tokens.at() > start
+    invariant openings[0].span.start == blanks_end(line, start + 1)
+    invariant blanks_end(line, tokens.at()) == after_opening(line, openings[bars.size])
+    invariant every opening in openings { is_opening(line, opening, settings) }
+    invariant if axis is some(along) {
+      every i, bar in bars {
+        is_bar_at(
+          line,
+          after_opening(line, openings[i]),
+          openings[i + 1].span.start,
+          along,
+          bar,
+          settings,
+        )
+      }
+    }
+
     (bar_axis, bar) = parse_bar(edit tokens, settings, axis)
     axis = bar_axis
     bars.push(bar)
@@ -81,6 +122,21 @@ fn parse_division(edit tokens: Tokens, settings: Settings) -> Division {
 
 // `required` is the axis of the division's earlier bars, if it has any.
 fn parse_bar(edit tokens: Tokens, settings: Settings, required: Axis?) -> (Axis, Bar) {
+  spec line = old tokens.line()
+  claim tokens.line() == line
+  claim if succeeds {
+    is_bar_at(
+      line,
+      blanks_end(line, old tokens.at()),
+      blanks_end(line, tokens.at()),
+      result.0,
+      result.1,
+      settings,
+    ) and tokens.at() >= old tokens.at()
+  }
+
+  claim if succeeds and required is some(earlier) { result.0 == earlier }
+
   start = tokens.skip_blanks()
   axis: Axis = if tokens.eat("|") {
     :across
@@ -109,6 +165,15 @@ fn parse_own_section(edit tokens: Tokens) -> Section? {
 }
 
 fn parse_opening(edit tokens: Tokens, settings: Settings) -> Opening {
+  spec line = old tokens.line()
+  claim tokens.line() == line
+  claim if succeeds {
+    is_opening(line, result, settings)
+      and result.span.start == blanks_end(line, old tokens.at())
+      and blanks_end(line, tokens.at()) == after_opening(line, result)
+      and tokens.at() >= old tokens.at()
+  }
+
   start = tokens.skip_blanks()
   sizing = parse_sizing(edit tokens)
   span = tokens.span_since(start)
@@ -117,6 +182,12 @@ fn parse_opening(edit tokens: Tokens, settings: Settings) -> Opening {
 
 // No blank may come before a weight's "*". Otherwise "500 *", which lacks a bar, would be a share.
 fn parse_sizing(edit tokens: Tokens) -> Sizing {
+  spec line = old tokens.line()
+  claim tokens.line() == line
+  claim if succeeds {
+    is_sizing_at(line, Span { start: old tokens.at(), end: tokens.at() }, result)
+  }
+
   if tokens.eat("*") { return :share(1) }
   if not tokens.is_at_digit() {
     fail tokens.unexpected("a size such as 500, or a share such as * or 2*")
