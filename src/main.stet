@@ -4,9 +4,10 @@
 import cli
 import io
 import system
-import ./layout { lay_out }
+import ./layout { Layout, lay_out }
 import ./notation { parse }
 import ./problem { Problem }
+import ./spots { spots_are_in_line }
 import ./report { report }
 
 // Prints the glass cutting sizes for a window, in millimeters. For example:
@@ -30,6 +31,14 @@ fn read_line(options: Options) -> Text {
   }
 
   bytes.utf8_lossy().trim_prefix("\u{feff}").trim_end()
+}
+
+fn lay_out_line(line: Str) -> Layout {
+  claim if fails problem { problem.span.is_in(line) }
+
+  window = parse(line)
+  proof spots_are_in_line(line, window)
+  lay_out(window)
 }
 
 spec fn mistake_in(line: Str) -> Problem? {
@@ -68,7 +77,7 @@ fn main() -> u8 {
 
   options = cli.read<Options>("glasscut") catch e { return cli.report(e) }
   line = read_line(options) catch e { return io.report(2, "glasscut: {e}") }
-  layout = lay_out(parse(line)) catch problem {
+  layout = lay_out_line(line) catch problem {
     io.print_error("glasscut: {problem.describe(line)}")
     return 1
   }

@@ -17,6 +17,8 @@ pub fn parse(line: Str) -> Window {
     any settings: Settings { says(line, result, settings) }
   }
 
+  claim if fails problem { problem.span.is_in(line) } else { line.is_ascii() }
+
   var tokens = Tokens.new(line)
   start = tokens.skip_blanks()
   width = tokens.number("the window's width")
@@ -57,7 +59,10 @@ pub fn parse(line: Str) -> Window {
 
 fn parse_any_division(edit tokens: Tokens, settings: Settings) -> Division? {
   spec line = old tokens.line()
+  proved require settings.is_in(tokens.line())
   claim tokens.line() == line
+  claim if fails Problem(problem) { problem.span.is_in(line) }
+  claim if fails TooDeep {} { appears_at(line, "[", tokens.at() - 1) }
   claim if succeeds {
     is_division_at(line, blanks_end(line, old tokens.at()), result, settings)
       and blanks_end(line, tokens.at()) == next_after(line, old tokens.at(), result)
@@ -72,7 +77,10 @@ fn parse_division(edit tokens: Tokens, settings: Settings) -> Division {
   max_depth max_nesting
   proved require appears_at(tokens.line(), "[", tokens.at() - 1)
   spec line = old tokens.line()
+  proved require settings.is_in(tokens.line())
   claim tokens.line() == line
+  claim if fails Problem(problem) { problem.span.is_in(line) }
+  claim if fails TooDeep {} { appears_at(line, "[", tokens.at() - 1) }
   claim if succeeds {
     is_division_at(line, old tokens.at() - 1, result, settings) and tokens.at() == result.span.end
   }
@@ -123,7 +131,9 @@ fn parse_division(edit tokens: Tokens, settings: Settings) -> Division {
 // `required` is the axis of the division's earlier bars, if it has any.
 fn parse_bar(edit tokens: Tokens, settings: Settings, required: Axis?) -> (Axis, Bar) {
   spec line = old tokens.line()
+  proved require settings.is_in(tokens.line())
   claim tokens.line() == line
+  claim if fails problem { problem.span.is_in(line) }
   claim if succeeds {
     is_bar_at(
       line,
@@ -166,7 +176,10 @@ fn parse_own_section(edit tokens: Tokens) -> Section? {
 
 fn parse_opening(edit tokens: Tokens, settings: Settings) -> Opening {
   spec line = old tokens.line()
+  proved require settings.is_in(tokens.line())
   claim tokens.line() == line
+  claim if fails Problem(problem) { problem.span.is_in(line) }
+  claim if fails TooDeep {} { appears_at(line, "[", tokens.at() - 1) }
   claim if succeeds {
     is_opening(line, result, settings)
       and result.span.start == blanks_end(line, old tokens.at())
@@ -184,6 +197,7 @@ fn parse_opening(edit tokens: Tokens, settings: Settings) -> Opening {
 fn parse_sizing(edit tokens: Tokens) -> Sizing {
   spec line = old tokens.line()
   claim tokens.line() == line
+  claim if fails problem { problem.span.is_in(line) }
   claim if succeeds {
     is_sizing_at(line, Span { start: old tokens.at(), end: tokens.at() }, result)
   }

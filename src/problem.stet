@@ -18,6 +18,10 @@ const excerpt_size = 70
 // Returns the column and the message, and below them the part of `line` around the spot, with
 // carets under it. The notation is ASCII, so up to the first mistake a byte is a column.
 pub fn Problem.describe(self, line: Str) -> Text {
+  proved require @span.is_in(line)
+  claim never panics
+  claim result.starts_with("column {@span.start + 1}: {@message}\n")
+
   before = line[..@span.start]
   after = line[@span.start..].cut('\n').0.trim_end()
   shown_before = before.last_bytes(max(excerpt_size / 2, excerpt_size - after.size))

@@ -10,6 +10,12 @@ import ./tokens { Number, Tokens }
 // A profile as it's written, such as 60r15c4. What it leaves out comes from a wider setting.
 pub data Section { width: Number, rebate: Number?, clearance: Number? }
 
+pub spec fn Section.is_in(self, line: [u8]) -> Bool {
+  @width.span.is_in(line) and is_any_in(@rebate, line) and is_any_in(@clearance, line)
+}
+
+spec fn is_any_in(number: Number?, line: [u8]) -> Bool { number?.span.is_in(line) else true }
+
 pub fn read_section(edit tokens: Tokens) -> Section {
   spec line = old tokens.line()
   spec start = blanks_end(line, old tokens.at())
@@ -18,6 +24,7 @@ pub fn read_section(edit tokens: Tokens) -> Section {
     is_section_at(line, start, result) and tokens.at() == section_end(line, start)
   }
 
+  claim if succeeds { result.is_in(line) }
   claim if fails problem { problem.span.is_in(line) }
 
   _ = tokens.skip_blanks()
@@ -43,6 +50,12 @@ pub type Settings {
   pub readonly clearance: Number?,
 }
 
+pub spec fn Settings.is_in(self, line: [u8]) -> Bool {
+  is_any_in(@rebate, line)
+    and is_any_in(@clearance, line)
+    and every _, section in @sections { section.is_in(line) }
+}
+
 // Reads settings until something other than a word comes next.
 pub fn read_settings(edit tokens: Tokens) -> Settings {
   spec line = old tokens.line()
@@ -53,13 +66,14 @@ pub fn read_settings(edit tokens: Tokens) -> Settings {
       and tokens.at() == settings_end(line, first)
   }
 
+  claim if succeeds { result.is_in(line) }
   claim if fails problem { problem.span.is_in(line) }
 
   var settings = Settings { sections: Map(), rebate: none, clearance: none }
   var seen = Set<Text>()
   spec var done: [Int] = []
   loop {
-    invariant tokens.line() == line
+    invariant tokens.line() == line and settings.is_in(line)
     invariant blanks_end(line, tokens.at())
       == if done.last() is some(last) { next_setting(line, last) } else { first }
     invariant setting_starts(line, first)
@@ -105,6 +119,7 @@ fn Settings.read_value(edit self, edit tokens: Tokens, name: Str, span: Span) {
   }
 
   claim if fails problem { problem.span.is_in(line) }
+  claim if (old self).is_in(line) { @is_in(line) }
 
   // The other settings are left alone.
   claim every at in 0..=line.size {
