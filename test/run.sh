@@ -34,3 +34,7 @@ test ! -s out
 
 expect_exit 0 "$PROGRAM" --help
 expect_text out usage
+
+# A folder can't be read as the input.
+expect_exit 2 "$PROGRAM" < .
+test ! -s out
