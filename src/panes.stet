@@ -69,22 +69,13 @@ pub fn list_panes(layout: Layout, number: Str = "") -> List<Pane> {
   spec parts = divided.parts
   var panes = List<Pane>()
   for at, part in divided.parts {
-    invariant panes.map(pane => pane.cell) == parts[..at].flat_map(each => undivided(each))
-
     // All the glass so far ends by the end of the previous part's, and so before this part's
     // starts.
     invariant every pane in panes {
       at > 0 and pane.cell.along(axis).glass_end() <= parts[at - 1].cell.along(axis).glass_end()
     }
 
-    invariant every pane in panes {
-      is_numbered(pane, layout, number) and is_under(pane.number, number)
-    }
-
     invariant every pane in panes { place_in(pane.number, number) <= at }
-    invariant every j in 0..panes.size {
-      every i in 0..j { panes[i].number != panes[j].number }
-    }
 
     proof part_fits(divided, layout.cell, at)
     inside = list_panes(part, number_in(number, at))
@@ -116,8 +107,6 @@ proof fn place_reads_back(number: [u8], parent: [u8], place: Int) {
   claim is_under(number, parent) and place_in(number, parent) == place
 
   spec start = prefix_of(parent).size
-  prove decimal(place).size > 0
-  prove appears_at(number, decimal(place), start)
   number_reads_back_at(number, start, place)
 }
 

@@ -130,7 +130,6 @@ fn Settings.read_value(edit self, edit tokens: Tokens, name: Str, span: Span) {
     other == name or has_setting(self, other) == has_setting(old self, other)
   }
 
-  prove Member.from_name(name) == member_named(name)
   if Member.from_name(name) is some(member) {
     expect_equals_sign(edit tokens)
     @sections[member] = read_section(edit tokens)

@@ -85,22 +85,11 @@ fn neediest_first(losses: [Int]) -> List<Int> {
   }
 
   var queue = List.filled_by(losses.size, at => at)
-  prove queue == range_list(0, losses.size)
   queue.sort_by(at => (-losses[at], at))
-  prove is_permutation(queue, range_list(0, losses.size))
-  prove every j in 0..queue.size {
-    every i in 0..j { queue[i] != queue[j] }
-  }
-
-  prove every j in 0..queue.size {
-    every i in 0..j { is_ahead(losses, queue[i], queue[j]) }
-  }
 
   prove every place in 0..queue.size { count_ahead(losses, queue[place]) == place } by {
     place_in_queue(losses, queue, place)
   }
-
-  prove every at in 0..losses.size { queue.has(at) }
 
   queue
 }
@@ -114,7 +103,6 @@ proof fn place_in_queue(losses: [Int], queue: [Int], place: Int) {
   claim count_ahead(losses, queue[place]) == place
 
   prove queue[..place].count(other => is_ahead(losses, other, queue[place])) == place
-  prove queue[place..].count(other => is_ahead(losses, other, queue[place])) == 0
   prove queue.count(other => is_ahead(losses, other, queue[place])) == place
 }
 
@@ -131,8 +119,6 @@ proof fn enough_have_lost(losses: [Int], total: Int, leftover: Int) {
   claim every at in 0..losses.size { losses[at] > 0 or count_ahead(losses, at) >= leftover }
 
   sum_is_bounded(losses, total)
-  prove leftover <= losses.count(loss => loss > 0)
-  prove losses.count(loss => loss > 0) == range_list(0, losses.size).count(at => losses[at] > 0)
 }
 
 proof fn sum_is_bounded(losses: [Int], most: Int) {
@@ -150,7 +136,6 @@ proof fn heavier_is_due_no_less(rest: Int, weights: [Int], i: Int, j: Int) {
   spec losses = losses_of(rest, weights)
   spec total = weights.sum()
   prove rest * weights[i] >= rest * weights[j]
-  prove rest * weights[i] / total >= rest * weights[j] / total
   if rest * weights[i] / total == rest * weights[j] / total {
     prove is_ahead(losses, i, j)
     prove count_ahead(losses, i) <= count_ahead(losses, j)
