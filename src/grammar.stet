@@ -98,7 +98,7 @@ pub spec fn is_setting_at(line: [u8], at: Int, settings: Settings) -> Bool {
     and is_section_at(line, value, section)
 }
 
-pub spec fn member_named(name: [u8]) -> Member? {
+spec fn member_named(name: [u8]) -> Member? {
   Member.all.first_where(member => member.name == name)
 }
 

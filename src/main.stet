@@ -7,8 +7,8 @@ import system
 import ./layout { Layout, lay_out }
 import ./notation { parse }
 import ./problem { Problem }
-import ./spots { spots_are_in_line }
 import ./report { report }
+import ./spots { spots_are_in_line }
 
 // Prints the glass cutting sizes for a window, in millimeters. For example:
 //

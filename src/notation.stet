@@ -75,9 +75,8 @@ fn parse_any_division(edit tokens: Tokens, settings: Settings) -> Division? {
 // Parses what follows a "[".
 fn parse_division(edit tokens: Tokens, settings: Settings) -> Division {
   max_depth max_nesting
-  proved require appears_at(tokens.line(), "[", tokens.at() - 1)
   spec line = old tokens.line()
-  proved require settings.is_in(tokens.line())
+  proved require appears_at(tokens.line(), "[", tokens.at() - 1), settings.is_in(tokens.line())
   claim tokens.line() == line
   claim if fails Problem(problem) { problem.span.is_in(line) }
   claim if fails TooDeep {} { appears_at(line, "[", tokens.at() - 1) }

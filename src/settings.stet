@@ -1,8 +1,8 @@
 // The widths, rebates and clearances at the start of the line, and the profiles that they make.
 import ./geometry { Axis, Bar, Profile }
 import ./grammar {
-  are_settings_at, blanks_end, has_setting, member_named, word_end, is_section_at, is_setting_at,
-  next_setting, section_end, setting_starts, settings_end, word_at,
+  are_settings_at, blanks_end, has_setting, is_section_at, is_setting_at, next_setting, section_end,
+  setting_starts, settings_end, word_at, word_end,
 }
 import ./problem { Problem, Span }
 import ./tokens { Number, Tokens }
@@ -50,6 +50,7 @@ pub type Settings {
   pub readonly clearance: Number?,
 }
 
+// Whether every number has a spot in `line` for an error to point to.
 pub spec fn Settings.is_in(self, line: [u8]) -> Bool {
   is_any_in(@rebate, line)
     and is_any_in(@clearance, line)
@@ -71,7 +72,7 @@ pub fn read_settings(edit tokens: Tokens) -> Settings {
 
   var settings = Settings { sections: Map(), rebate: none, clearance: none }
   var seen = Set<Text>()
-  spec var done: [Int] = []
+  spec var done: [Int] = []  // where each setting so far starts
   loop {
     invariant tokens.line() == line and settings.is_in(line)
     invariant blanks_end(line, tokens.at())
