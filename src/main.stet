@@ -59,6 +59,9 @@ fn main() -> u8 {
 
   claim io.write_stdout.calls.size <= 1
 
+  // The line is read unless the arguments are wrong or ask for help.
+  claim read_line called or cli.read failed _
+
   // A possible window is always printed, and the exit code says whether that worked.
   claim after read_line(_) returned line {
     if mistake_in(line) is none { io.write_stdout called }
