@@ -81,6 +81,14 @@ test "output that's lost is reported" with scenarios {
   })
 }
 
+test "help that's lost is reported" with scenarios {
+  with_tool(() => {
+    process = start_command("--help")
+    process.close_output()
+    expect process.wait_for_exit(1m) == 3
+  })
+}
+
 test "an error shows the spot" with scenarios {
   with_tool(() => {
     stderr = """

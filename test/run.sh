@@ -38,3 +38,8 @@ expect_text out usage
 # A folder can't be read as the input.
 expect_exit 2 "$PROGRAM" < .
 test ! -s out
+
+# Output that can't be written gives 3, whatever it was.
+for argument in "1001x600 $settings" --help; do
+  expect_exit 3 sh -c '"$0" "$1" >&-' "$PROGRAM" "$argument"
+done
