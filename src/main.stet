@@ -50,7 +50,9 @@ fn main() -> u8 {
   // Apart from the help, nothing goes to standard output unless the whole line has been parsed and
   // laid out.
   claim before io.write_stdout(_) { parse returned _ and lay_out returned _ }
-  claim never uses Stdout except [io.write_stdout, cli.read, cli.report]
+
+  // That's the only way to print, so the claims on its failure cover all output that's lost.
+  claim never uses Stdout except [io.write_stdout]
 
   // What goes there is the report for the line that was read, once.
   claim before io.write_stdout(text) {
