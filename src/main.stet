@@ -22,6 +22,11 @@ data Options {
 
 Options is cli.Cli { notation as "NOTATION" }
 
+// `cli.read` would print the help by itself, and choose its own exit code if that was lost.
+fn read_options() -> Options {
+  cli.parse<Options>("glasscut", Env.args().map(word => word[..]))
+}
+
 // A byte that isn't UTF-8 becomes U+FFFD, which the parser then points to.
 fn read_line(options: Options) -> Text {
   bytes = if options.notation is some(given) {
@@ -47,22 +52,25 @@ spec fn mistake_in(line: Str) -> Problem? {
 }
 
 fn main() -> u8 {
+  // This is the only way to print, so the claims on its failure cover all output that's lost.
+  claim never uses Stdout except [io.write_stdout]
+
   // Apart from the help, nothing goes to standard output unless the whole line has been parsed and
   // laid out.
-  claim before io.write_stdout(_) { parse returned _ and lay_out returned _ }
-
-  // That's the only way to print, so the claims on its failure cover all output that's lost.
-  claim never uses Stdout except [io.write_stdout]
+  claim before io.write_stdout(_) {
+    read_options failed cli.Error { reason: :help, .. } or (parse returned _ and lay_out returned _)
+  }
 
   // What goes there is the report for the line that was read, once.
   claim before io.write_stdout(text) {
-    last read_line(_) returned line and text == report(lay_out(parse(line)))
+    read_options failed _
+      or (last read_line(_) returned line and text == report(lay_out(parse(line))))
   }
 
   claim io.write_stdout.calls.size <= 1
 
   // The line is read unless the arguments are wrong or ask for help.
-  claim read_line called or cli.read failed _
+  claim read_line called or read_options failed _
 
   // A possible window is always printed, and the exit code says whether that worked.
   claim after read_line(_) returned line {
@@ -80,16 +88,22 @@ fn main() -> u8 {
     }
   }
 
-  options = cli.read<Options>("glasscut") catch e { return cli.report(e) }
+  options = read_options() catch e {
+    if e.reason is not :help { return io.report(2, "glasscut: {e} (see --help)") }
+    return print(e.help.map(line => "{line}\n").join(""), "the help")
+  }
+
   line = read_line(options) catch e { return io.report(2, "glasscut: {e}") }
   layout = lay_out_line(line) catch problem {
     io.print_error("glasscut: {problem.describe(line)}")
     return 1
   }
 
-  io.write_stdout(report(layout)) catch e {
-    return io.report(3, "glasscut: the cutting list is incomplete: {e}")
-  }
+  print(report(layout), "the cutting list")
+}
 
+// Returns the exit code.
+fn print(text: Str, what: LogLine) -> u8 {
+  io.write_stdout(text) catch e { return io.report(3, "glasscut: {what} is incomplete: {e}") }
   0
 }

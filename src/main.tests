@@ -69,6 +69,8 @@ test "a line that isn't in quotes is a usage error" with scenarios {
   with_tool(() => {
     outcome = run_command("900x600 frame=50 rebate=12 clearance=3")
     expect (outcome.exit_code, outcome.stdout) == (2, "")
+    expect outcome.stderr
+      == "glasscut: too many arguments for [NOTATION]: expected at most 1 (see --help)\n"
     expect run_command("--help").stdout.contains(example)
   })
 }
