@@ -31,6 +31,18 @@ test "the window is an argument, or else a line of input" with scenarios {
   })
 }
 
+// Stopping at Enter would list one big pane for a window whose division is on a second line.
+test "a line that's typed is read until Ctrl-D, and the help says so" with scenarios {
+  with_tool(() => {
+    process = start_command("", has_terminal: true)
+    process.type_text("{example}\n")
+    expect process.wait_for_exit(1m) is none
+    process.close_input()
+    expect process.wait_for_exit(1m) == 0
+    expect run_command("--help").stdout.contains("Ctrl-D")
+  })
+}
+
 fn expect_refused(input: [u8], first_line: Str) {
   outcome = run_command("", input)
   expect (outcome.exit_code, outcome.stdout) == (1, "")
