@@ -18,5 +18,5 @@ SPEC.md leaves these open. Each has been decided as follows, for the owner to co
 ## Other rules
 - Only the first mistake that's found is reported, and the whole line is parsed before any division is added up.
 - A setting that no edge uses, such as `transom` in a window with no transoms, is checked for its syntax alone.
-- Standard input is read only if there's no argument. It holds one window: a byte-order mark and trailing blank lines are ignored, and a second line is an error.
+- Standard input is read only if there's no argument, and then to its end, so a typed line needs Ctrl-D. It holds one window: a byte-order mark and trailing blank lines are ignored, and a second line is an error.
 - An error in a line of more than 70 characters shows just the part around the spot.

@@ -16,7 +16,7 @@ import ./spots { spots_are_in_line }
 //
 // | is a mullion and -- is a transom. 500 is a fixed size, and * and 2* are shares of the rest.
 data Options {
-  // the window, in quotes. Without it, one line is read from standard input
+  // the window, in quotes. Without it, standard input is read to its end (Ctrl-D)
   notation: cli.AnyText?,
 }
 
