@@ -27,8 +27,30 @@ fn read_options() -> Options {
   cli.parse<Options>("glasscut", Env.args().map(word => word[..]))
 }
 
-// A byte that isn't UTF-8 becomes U+FFFD, which the parser then points to.
+// Whether `line` is all of `input`, but for a byte-order mark at its start and white space at its
+// end. A byte that isn't UTF-8 becomes U+FFFD, which the parser then points to.
+spec fn is_all_of(line: [u8], input: [u8]) -> Bool {
+  text = input.utf8_lossy()
+  start = if appears_at(text, "\u{feff}", 0) { 3 } else { 0 }
+  appears_at(text, line, start)
+    and (line.size == 0 or not is_white(line[line.size - 1]))
+    and every i in start + line.size..text.size { is_white(text[i]) }
+}
+
+spec fn is_white(byte: u8) -> Bool { ascii_set(" \t\r\n\u{c}").has(byte) }
+
 fn read_line(options: Options) -> Text {
+  claim if options.notation is some(given) {
+    succeeds
+      and io.read_stdin never called
+      and is_all_of(result, system.raw_name_bytes(given.text()))
+  } else if succeeds {
+    io.read_stdin.calls.size == 1
+      and any io.read_stdin(_) returned input { is_all_of(result, input) }
+  } else {
+    io.read_stdin failed _
+  }
+
   bytes = if options.notation is some(given) {
     system.raw_name_bytes(given.text())
   } else {
@@ -71,6 +93,8 @@ fn main() -> u8 {
 
   // The line is read unless the arguments are wrong or ask for help.
   claim read_line called or read_options failed _
+  claim before read_line(options) { read_options returned options }
+  claim if read_line failed _ { result == 2 }
 
   // A possible window is always printed, and the exit code says whether that worked.
   claim after read_line(_) returned line {

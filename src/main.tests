@@ -70,6 +70,20 @@ test "a mistake anywhere gives no cutting list" with scenarios {
   })
 }
 
+test "nothing is left out of the line, wherever it comes from" with scenarios {
+  with_tool(() => {
+    (head, division) = ("900x600 frame=50 mullion=30 rebate=12 clearance=3", "[* | *]")
+    for gap in ["\n", "\r\n", "\r", "\n\n", "\n \n"] {
+      line = "  {head}{gap}{division}"
+      for outcome in [run_command("'{line}'"), run_command("", input: line)] {
+        expect (outcome.exit_code, outcome.stdout) == (1, "")
+        expect outcome.stderr.lines()[0]
+          == `glasscut: column 52: expected a setting or "[", but found a line break`
+      }
+    }
+  })
+}
+
 test "a negative size isn't taken for an option" with scenarios {
   with_tool(() => {
     expect run_command("-900x600").stderr
