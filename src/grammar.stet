@@ -28,6 +28,14 @@ pub spec fn is_number_at(line: [u8], at: Int, number: Number) -> Bool {
     and number.value == value_of_digits(line[at..end], 10)
 }
 
+// Whether a number starts at `at`, and has no more than nine figures and no fraction.
+pub spec fn has_whole_number(line: [u8], at: Int) -> Bool {
+  end = digits_end(line, at)
+  0 <= at < end <= line.size
+    and value_of_digits(line[at..end], 10) <= 999_999_999
+    and not appears_at(line, ".", end)
+}
+
 // Whether `letter` is at `at`, and doesn't start a longer word.
 pub spec fn has_suffix(line: [u8], at: Int, letter: [u8]) -> Bool {
   appears_at(line, letter, at) and word_end(line, at + letter.size) == at + letter.size
@@ -211,4 +219,12 @@ pub spec fn says(line: [u8], window: Window, settings: Settings) -> Bool {
     and settings.for_side(:sill).gives(down.after)
     and is_division_at(line, bracket, division, settings)
     and next_after(line, bracket, division) == line.size
+}
+
+// Whether `line` follows the grammar, with numbers in their ranges, no setting twice, and a profile
+// that holds the glass for every edge. Its sizes needn't add up.
+pub spec fn says_a_window(line: [u8]) -> Bool {
+  any window: Window {
+    any settings: Settings { says(line, window, settings) }
+  }
 }

@@ -1,7 +1,9 @@
 // Parses one line of the notation. README.md has the grammar.
+import ./acceptance { bar_follows, goes_on, says_with, window_has_head }
 import ./geometry { Axis, Bar }
 import ./grammar {
-  after_opening, blanks_end, is_bar_at, is_division_at, is_opening, is_sizing_at, next_after, says,
+  after_opening, blanks_end, is_bar_at, is_division_at, is_opening, is_section_at, is_sizing_at,
+  next_after, says, says_a_window, section_end,
 }
 import ./problem { Problem, Span }
 import ./settings { Section, Settings, read_section, read_settings }
@@ -11,6 +13,7 @@ import ./window { Division, Opening, Outline, Window }
 
 // This keeps the recursion, here and in all that walks a window, from running out of stack.
 const max_nesting = 1000
+const too_deep: Text = "divisions can't be more than {max_nesting} deep"
 
 pub fn parse(line: Str) -> Window {
   claim if succeeds {
@@ -19,6 +22,10 @@ pub fn parse(line: Str) -> Window {
 
   claim if fails problem { problem.span.is_in(line) } else { line.is_ascii() }
 
+  // A line that says a window is accepted, unless it's nested too deep.
+  claim if says_a_window(line) and fails problem { problem.message == too_deep }
+
+  proof window_has_head(line)
   var tokens = Tokens.new(line)
   start = tokens.skip_blanks()
   width = tokens.number("the window's width")
@@ -28,9 +35,10 @@ pub fn parse(line: Str) -> Window {
   size_span = tokens.span_since(start)
 
   settings = read_settings(edit tokens)
+  proof says_with(line, settings)
   division = parse_any_division(edit tokens, settings) catch TooDeep {} {
     bracket = tokens.last_mark()
-    fail Problem { span: bracket, message: "divisions can't be more than {max_nesting} deep" }
+    fail Problem { span: bracket, message: too_deep }
   }
 
   _ = tokens.skip_blanks()
@@ -69,6 +77,15 @@ fn parse_any_division(edit tokens: Tokens, settings: Settings) -> Division? {
       and tokens.at() >= old tokens.at()
   }
 
+  // Whatever the grammar can read here is accepted, and ends at the same place.
+  claim every written: Division? {
+    if is_division_at(line, blanks_end(line, old tokens.at()), written, settings) {
+      (fails TooDeep {})
+        or (succeeds
+          and blanks_end(line, tokens.at()) == next_after(line, old tokens.at(), written))
+    }
+  }
+
   if tokens.eat_token("[") { parse_division(edit tokens, settings) } else { none }
 }
 
@@ -82,6 +99,12 @@ fn parse_division(edit tokens: Tokens, settings: Settings) -> Division {
   claim if fails TooDeep {} { appears_at(line, "[", tokens.at() - 1) }
   claim if succeeds {
     is_division_at(line, old tokens.at() - 1, result, settings) and tokens.at() == result.span.end
+  }
+
+  claim every written: Division {
+    if is_division_at(line, old tokens.at() - 1, written, settings) {
+      (fails TooDeep {}) or (succeeds and tokens.at() == written.span.end)
+    }
   }
 
   start = tokens.last_mark().start
@@ -109,10 +132,33 @@ fn parse_division(edit tokens: Tokens, settings: Settings) -> Division {
       }
     }
 
+    invariant every written: Division {
+      if is_division_at(line, start, written, settings) {
+        bars.size <= written.bars.size
+          and blanks_end(line, tokens.at()) == after_opening(line, written.openings[bars.size])
+          and (axis is none or axis == written.axis)
+      }
+    }
+
+    prove every written: Division {
+      if is_division_at(line, start, written, settings) {
+        bars.size < written.bars.size and goes_on(line, written, settings, bars.size)
+      }
+    } by {
+      prove bars.size < written.bars.size
+      bar_follows(line, start, written, settings, bars.size)
+    }
+
     (bar_axis, bar) = parse_bar(edit tokens, settings, axis)
     axis = bar_axis
     bars.push(bar)
     openings.push(parse_opening(edit tokens, settings))
+  }
+
+  prove every written: Division {
+    if is_division_at(line, start, written, settings) { bars.size == written.bars.size }
+  } by {
+    if bars.size < written.bars.size { bar_follows(line, start, written, settings, bars.size) }
   }
 
   span = tokens.span_since(start)
@@ -145,6 +191,16 @@ fn parse_bar(edit tokens: Tokens, settings: Settings, required: Axis?) -> (Axis,
   }
 
   claim if succeeds and required is some(earlier) { result.0 == earlier }
+  claim every along: Axis {
+    every written: Bar {
+      every next: Size {
+        if is_bar_at(line, blanks_end(line, old tokens.at()), next, along, written, settings)
+            and (required is none or required == along) {
+          succeeds and result.0 == along and blanks_end(line, tokens.at()) == next
+        }
+      }
+    }
+  }
 
   start = tokens.skip_blanks()
   axis: Axis = if tokens.eat("|") {
@@ -167,6 +223,30 @@ fn parse_bar(edit tokens: Tokens, settings: Settings, required: Axis?) -> (Axis,
 }
 
 fn parse_own_section(edit tokens: Tokens) -> Section? {
+  spec line = old tokens.line()
+  spec open = blanks_end(line, old tokens.at())
+  spec start = blanks_end(line, open + 1)
+  spec close = blanks_end(line, section_end(line, start))
+  claim tokens.line() == line
+  claim if fails problem { problem.span.is_in(line) }
+  claim if not appears_at(line, "(", open) {
+    succeeds and result is none and tokens.at() == open
+  } else if succeeds {
+    result is some(own)
+      and is_section_at(line, start, own)
+      and own.is_in(line)
+      and appears_at(line, ")", close)
+      and tokens.at() == close + 1
+  }
+
+  claim every written: Section {
+    if appears_at(line, "(", open)
+        and is_section_at(line, start, written)
+        and appears_at(line, ")", close) {
+      succeeds and result == written
+    }
+  }
+
   if not tokens.eat_token("(") { return none }
   section = read_section(edit tokens)
   if not tokens.eat_token(")") { fail tokens.unexpected(`")"`) }
@@ -186,6 +266,15 @@ fn parse_opening(edit tokens: Tokens, settings: Settings) -> Opening {
       and tokens.at() >= old tokens.at()
   }
 
+  claim every written: Opening {
+    if is_opening(line, written, settings)
+        and written.span.start == blanks_end(line, old tokens.at())
+        and not appears_at(line, ".", after_opening(line, written)) {
+      (fails TooDeep {})
+        or (succeeds and blanks_end(line, tokens.at()) == after_opening(line, written))
+    }
+  }
+
   start = tokens.skip_blanks()
   sizing = parse_sizing(edit tokens)
   span = tokens.span_since(start)
@@ -199,6 +288,16 @@ fn parse_sizing(edit tokens: Tokens) -> Sizing {
   claim if fails problem { problem.span.is_in(line) }
   claim if succeeds {
     is_sizing_at(line, Span { start: old tokens.at(), end: tokens.at() }, result)
+  }
+
+  claim every span: Span {
+    every written: Sizing {
+      if is_sizing_at(line, span, written)
+          and span.start == old tokens.at()
+          and not appears_at(line, ".", span.end) {
+        succeeds and tokens.at() == span.end
+      }
+    }
   }
 
   if tokens.eat("*") { return :share(1) }

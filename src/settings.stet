@@ -1,4 +1,5 @@
 // The widths, rebates and clearances at the start of the line, and the profiles that they make.
+import ./acceptance { set_once, settings_go_on }
 import ./geometry { Axis, Bar, Profile }
 import ./grammar {
   are_settings_at, blanks_end, has_setting, is_section_at, is_setting_at, next_setting, section_end,
@@ -26,6 +27,13 @@ pub fn read_section(edit tokens: Tokens) -> Section {
 
   claim if succeeds { result.is_in(line) }
   claim if fails problem { problem.span.is_in(line) }
+
+  // Whatever the grammar can read here is accepted. A "." after it would start a fraction.
+  claim every written: Section {
+    if is_section_at(line, start, written) and not appears_at(line, ".", section_end(line, start)) {
+      succeeds and result == written
+    }
+  }
 
   _ = tokens.skip_blanks()
   width = tokens.number("a width")
@@ -70,6 +78,13 @@ pub fn read_settings(edit tokens: Tokens) -> Settings {
   claim if succeeds { result.is_in(line) }
   claim if fails problem { problem.span.is_in(line) }
 
+  claim every written: Settings {
+    if are_settings_at(line, setting_starts(line, first), written)
+        and not appears_at(line, ".", settings_end(line, first)) {
+      succeeds
+    }
+  }
+
   var settings = Settings { sections: Map(), rebate: none, clearance: none }
   var seen = Set<Text>()
   spec var done: [Int] = []  // where each setting so far starts
@@ -81,6 +96,12 @@ pub fn read_settings(edit tokens: Tokens) -> Settings {
       == done + setting_starts(line, blanks_end(line, tokens.at()))
     invariant are_settings_at(line, done, settings)
     invariant every at in done { 0 <= at <= line.size and seen.has(word_at(line, at)) }
+    invariant every other in seen {
+      any at in done { word_at(line, at) == other }
+    }
+
+    invariant every at in done { next_setting(line, at) <= blanks_end(line, tokens.at()) }
+    invariant settings_end(line, first) == settings_end(line, blanks_end(line, tokens.at()))
 
     start = tokens.skip_blanks()
     name = tokens.word()
@@ -88,7 +109,13 @@ pub fn read_settings(edit tokens: Tokens) -> Settings {
 
     span = tokens.span_since(start)
     prove span.is_in(line)
-    if seen.has(name) { fail Problem { span, message: "{name} is set twice" } }
+    proof settings_go_on(line, start)
+    prove setting_starts(line, first).has(start)
+    if seen.has(name) {
+      proof set_once(line, setting_starts(line, first), done, start)
+      fail Problem { span, message: "{name} is set twice" }
+    }
+
     seen.add(name)
     prove name == word_at(line, start)
     settings.read_value(edit tokens, name, span)
@@ -121,6 +148,13 @@ fn Settings.read_value(edit self, edit tokens: Tokens, name: Str, span: Span) {
 
   claim if fails problem { problem.span.is_in(line) }
   claim if (old self).is_in(line) { @is_in(line) }
+
+  claim every written: Settings {
+    if is_setting_at(line, span.start, written)
+        and not appears_at(line, ".", next_setting(line, span.start)) {
+      succeeds
+    }
+  }
 
   // The other settings are left alone.
   claim every at in 0..=line.size {

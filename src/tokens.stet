@@ -1,6 +1,6 @@
 // Reads the notation's words, numbers and marks, and says what it found when one is missing.
 import scan
-import ./grammar { blanks_end, digits_end, has_suffix, is_number_at, word_end }
+import ./grammar { blanks_end, digits_end, has_suffix, has_whole_number, is_number_at, word_end }
 import ./problem { Problem, Span }
 import ./sizing { Length, max_number }
 
@@ -101,6 +101,8 @@ pub fn Tokens.number(edit self, what: Str) -> Number {
   claim if fails problem {
     problem.span.is_in(@line()) and problem.span.start == old @at()
   }
+
+  claim succeeds == has_whole_number(@line(), old @at())
 
   if not @is_at_digit() { fail @unexpected(what) }
 

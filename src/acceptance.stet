@@ -1,0 +1,146 @@
+// Facts about the grammar that show that the parser accepts every line which says a window.
+import ./grammar {
+  after_opening, are_settings_at, blanks_end, digits_end, has_setting, has_whole_number, is_bar_at,
+  is_division_at, is_opening, is_setting_at, next_setting, says, says_a_window, setting_starts,
+  settings_end, word_at,
+}
+import ./settings { Member, Section, Settings }
+import ./window { Division, Window }
+
+// Whether the two have the same numbers, in whatever order they were added.
+spec fn agree(one: Settings, other: Settings) -> Bool {
+  one.rebate == other.rebate
+    and one.clearance == other.clearance
+    and every member: Member { one.sections.get(member) == other.sections.get(member) }
+}
+
+// A line's settings can only be read in one way.
+proof fn settings_agree(line: [u8], starts: [Int], one: Settings, other: Settings) {
+  require are_settings_at(line, starts, one), are_settings_at(line, starts, other)
+  claim agree(one, other)
+
+  prove has_setting(one, "rebate") == has_setting(other, "rebate")
+  prove has_setting(one, "clearance") == has_setting(other, "clearance")
+  prove every member: Member { one.sections.get(member) == other.sections.get(member) } by {
+    member_agrees(line, starts, one, other, member)
+    member_agrees(line, starts, other, one, member)
+  }
+}
+
+proof fn member_agrees(line: [u8], starts: [Int], one: Settings, other: Settings, member: Member) {
+  require are_settings_at(line, starts, one), are_settings_at(line, starts, other)
+  claim if one.sections.has(member) { one.sections.get(member) == other.sections.get(member) }
+
+  prove has_setting(one, member.name) == one.sections.has(member)
+}
+
+proof fn division_agrees(line: [u8], at: Int, written: Division?, one: Settings, other: Settings) {
+  require agree(one, other), is_division_at(line, at, written, one)
+  claim is_division_at(line, at, written, other)
+
+  if written is some(division) {
+    prove every opening in division.openings { is_opening(line, opening, other) } by {
+      division_agrees(line, blanks_end(line, opening.span.end), opening.division, one, other)
+    }
+
+    prove every own: Section? {
+      one.for_bar(division.axis, own) == other.for_bar(division.axis, own)
+    }
+  }
+}
+
+// The settings end where the later ones do, and a "." between two of them would end them there.
+pub proof fn settings_go_on(line: [u8], at: Int) {
+  require word_at(line, at).size > 0
+  claim settings_end(line, at) == settings_end(line, next_setting(line, at))
+  claim if appears_at(line, ".", next_setting(line, at)) {
+    appears_at(line, ".", settings_end(line, at))
+  }
+}
+
+// If the name at `again` is also at one of the `earlier` places, no settings fit the line.
+pub proof fn set_once(line: [u8], starts: [Int], earlier: [Int], again: Int) {
+  require starts.has(again), word_at(line, again).size > 0
+  require every at in earlier { starts.has(at) and next_setting(line, at) <= again }
+  require any at in earlier { word_at(line, at) == word_at(line, again) }
+  claim every settings: Settings { not are_settings_at(line, starts, settings) }
+
+  prove next_setting(line, again) > again
+  prove every settings: Settings {
+    every at in earlier {
+      if word_at(line, at) == word_at(line, again) and is_setting_at(line, at, settings) {
+        not is_setting_at(line, again, settings)
+      }
+    }
+  }
+}
+
+// Whether `line` starts with a size, and with settings that can be read.
+pub spec fn has_head(line: [u8]) -> Bool {
+  width = blanks_end(line, 0)
+  times = blanks_end(line, digits_end(line, width))
+  height = blanks_end(line, times + 1)
+  first = first_setting(line)
+  has_whole_number(line, width)
+    and appears_at(line, "x", times)
+    and has_whole_number(line, height)
+    and not appears_at(line, ".", settings_end(line, first))
+    and any settings: Settings { are_settings_at(line, setting_starts(line, first), settings) }
+}
+
+pub spec fn first_setting(line: [u8]) -> Int {
+  times = blanks_end(line, digits_end(line, blanks_end(line, 0)))
+  blanks_end(line, digits_end(line, blanks_end(line, times + 1)))
+}
+
+pub proof fn window_has_head(line: [u8]) {
+  claim if says_a_window(line) { has_head(line) }
+
+  prove every window: Window {
+    every settings: Settings {
+      if says(line, window, settings) { has_head(line) }
+    }
+  } by {
+    prove blanks_end(line, window.down.span.end) == first_setting(line)
+    prove not appears_at(line, ".", settings_end(line, first_setting(line)))
+    prove not appears_at(line, ".", first_setting(line))
+  }
+}
+
+// Whatever settings the line was said to have, those that were read will do as well.
+pub proof fn says_with(line: [u8], read: Settings) {
+  require are_settings_at(line, setting_starts(line, first_setting(line)), read)
+  claim if says_a_window(line) {
+    any window: Window { says(line, window, read) }
+  }
+
+  spec first = first_setting(line)
+  prove every window: Window {
+    every settings: Settings {
+      if says(line, window, settings) { says(line, window, read) }
+    }
+  } by {
+    prove blanks_end(line, window.down.span.end) == first
+    settings_agree(line, setting_starts(line, first), settings, read)
+    division_agrees(line, settings_end(line, first), window.division, settings, read)
+  }
+}
+
+// Whether a bar and another opening follow the opening at `index`.
+pub spec fn goes_on(line: [u8], division: Division, settings: Settings, index: Int) -> Bool {
+  if not (0 <= index < division.bars.size) { return false }
+  (at, next) = (after_opening(line, division.openings[index]), division.openings[index + 1])
+  is_bar_at(line, at, next.span.start, division.axis, division.bars[index], settings)
+    and not appears_at(line, "]", at)
+    and is_opening(line, next, settings)
+    and not appears_at(line, ".", after_opening(line, next))
+}
+
+pub proof fn bar_follows(line: [u8], at: Int, division: Division, settings: Settings, index: Int) {
+  require is_division_at(line, at, division, settings), 0 <= index < division.bars.size
+  claim goes_on(line, division, settings, index)
+
+  prove not appears_at(line, ".", after_opening(line, division.openings[index + 1])) by {
+    cases index + 1 < division.bars.size
+  }
+}
