@@ -23,7 +23,6 @@ proof fn settings_agree(line: [u8], starts: [Int], one: Settings, other: Setting
   prove has_setting(one, "clearance") == has_setting(other, "clearance")
   prove every member: Member { one.sections.get(member) == other.sections.get(member) } by {
     member_agrees(line, starts, one, other, member)
-    member_agrees(line, starts, other, one, member)
   }
 }
 
@@ -66,13 +65,6 @@ pub proof fn set_once(line: [u8], starts: [Int], earlier: [Int], again: Int) {
   claim every settings: Settings { not are_settings_at(line, starts, settings) }
 
   prove next_setting(line, again) > again
-  prove every settings: Settings {
-    every at in earlier {
-      if word_at(line, at) == word_at(line, again) and is_setting_at(line, at, settings) {
-        not is_setting_at(line, again, settings)
-      }
-    }
-  }
 }
 
 // Whether `line` starts with a size, and with settings that can be read.

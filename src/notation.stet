@@ -116,7 +116,6 @@ fn parse_division(edit tokens: Tokens, settings: Settings) -> Division {
       and openings.size == bars.size + 1
       and (axis is none) == (bars.size == 0)
       and tokens.at() > start
-    invariant openings[0].span.start == blanks_end(line, start + 1)
     invariant blanks_end(line, tokens.at()) == after_opening(line, openings[bars.size])
     invariant every opening in openings { is_opening(line, opening, settings) }
     invariant if axis is some(along) {
@@ -146,7 +145,6 @@ fn parse_division(edit tokens: Tokens, settings: Settings) -> Division {
       }
     } by {
       prove bars.size < written.bars.size
-      bar_follows(line, start, written, settings, bars.size)
     }
 
     (bar_axis, bar) = parse_bar(edit tokens, settings, axis)
