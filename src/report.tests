@@ -222,6 +222,45 @@ test "the report matches a plain model" {
   expect nested > 100 and refused > 100 and starved > 0
 }
 
+// Returns where each of the line's words ends.
+fn word_ends(line: Str) -> List<Int> {
+  List
+    .filled_by(line.size, at => at + 1)
+    .filter(end => line[end - 1] != ' ' and line.get(end) is none | some(' '))
+}
+
+test "each figure ends under the end of its heading, and the sums line up" {
+  for seed in 0..300 {
+    model = made_up(seed)
+    if model.spot is not none { continue }
+
+    text = printed(model.line)
+    lines = text.lines()
+    end = 2 + model.panes.size
+    heading_ends = [2, 4, 6, 8, 9, 10].map(word => word_ends(lines[1])[word])
+    for row in lines[2..end] { expect word_ends(row)[1..] == heading_ends }
+    for row in lines[end + 2..] { expect row.find('=') == lines[end + 2].find('=') }
+  }
+}
+
+test "the carets are under the spot of an impossible size" {
+  for seed in 0..1000 {
+    model = made_up(seed)
+    spot = model.spot else continue
+    _ = printed(model.line) catch problem {
+      text = problem.describe(model.line)
+      [_, excerpt, carets] = text.lines() else panic("an error has three lines")
+      marked = excerpt[carets.find_or_end('^')..carets.size]
+      expected = model.line[spot.start..spot.end].replace("\t", " ")
+      is_cut_short = expected.starts_with(marked) and excerpt[carets.size..] == "..."
+      expect marked == expected or is_cut_short
+      continue
+    }
+
+    panic("the window was accepted")
+  }
+}
+
 test "a damaged line gives a report or points to a spot" (seed: u8, position: u16, new_byte: u8?) {
   var bytes = made_up(seed).line.into_bytes()
   at = Int(position) % bytes.size
