@@ -6,6 +6,8 @@ SPEC.md leaves these open. Each has been decided as follows, for the owner to co
 - **May the clearance equal the rebate?** No. The glass would only meet the edge of the opening, and nothing would hold it.
 - **May rebates use up the whole width of a bar or the frame?** No. At least 1 mm has to be left behind the recess.
 - **Is there a smallest pane?** Only that every visible opening is at least 1 mm each way. What a cutter can really make is the user's call.
+- **Should a setting that no edge uses be an error?** No. So `transom=0` passes in a window with no transoms, and a line that has lost its whole division is listed as one big pane, even though it sets `mullion`. Refusing that would catch the slip, but one set of settings could no longer be reused for every window.
+- **Where is the spot when one bar's or side's own rebate is too small for the clearance that it inherits?** On the clearance. With `clearance=3` and `|(22r2)`, the error points to the `3` and gives both numbers, but doesn't show which bar is meant. It could point to the `2` instead.
 
 ## Rules that must always hold
 1. Openings and bars add up exactly to the space they divide, in whole millimeters.

@@ -40,7 +40,7 @@ Left and Top locate the visible opening, from the frame's outside top left corne
     share     = [ number ] "*"
     number    = digit { digit }
 
-Spaces and tabs may go anywhere except inside a name, a number, a profile, a share or `--`. Lengths are whole millimeters. Numbers go up to 999999999, only a clearance may be 0, and divisions may be 1000 deep.
+Spaces and tabs may go anywhere except inside a name, a number, a profile, a share or `--`. Lengths are whole millimeters. Numbers go up to 999999999, and divisions may be 1000 deep. Of the numbers that a window uses, only a clearance may be 0.
 
 - **The size** is the frame's outside width and height. With no division, the window is one pane.
 - **A division** lists openings from left to right between mullions (`|`), or from top to bottom between transoms (`--`). To divide an opening again, put a division after its size.
@@ -89,20 +89,22 @@ The exit code is 0 for a cutting list, 1 for a mistake in the line, 2 for wrong 
 ## What's proved, and what's tested
 
 Proved, for every line:
-- **Reading.** A line that's accepted is read as the grammar says, from its start to its end. No setting, opening or bar is skipped or made up.
-- **Profiles.** Each edge takes its own width, rebate and clearance, or else its kind's, or else the window's. A profile is refused only if one is missing, or by the two rules on rebates above, and in the second case the number that's wrong is the one that's blamed.
+- **Input.** The line is all of the argument, or else all of standard input, but for a byte-order mark at its start and white space at its end. Input that can't be read exits with 2.
+- **Reading.** A line that's accepted is read as the grammar says, from its start to its end. No setting, opening or bar is skipped or made up. Every line that follows the grammar is read, unless a number is out of range, a setting comes twice, a profile is refused, or it gets the error for nesting too deep.
+- **Profiles.** Each edge takes its own width, rebate and clearance, or else its kind's, or else the window's. A profile is refused only if one is missing, or by the two rules on rebates above.
 - **Sums.** At every depth, openings and bars cover exactly the space that they divide, and the frame and its inside add up to the outside size.
 - **Sizes.** A fixed opening gets exactly its size, and a share is less than 1 mm from its exact proportion. Leftover millimeters go by the rule above, ties included. So no share gets more than one with a larger weight, or than an equal one that's written before it.
 - **Acceptance.** A window that has been read is laid out if, and only if, its sizes add up and leave every opening at least 1 mm each way.
 - **Fit.** Every pane's glass is held on all four edges, stays inside the frame, and touches no other pane.
 - **The list.** Each undivided opening has one row, in the order written, under a number that gives its place and that no other pane has. Each figure is under its own heading, and the cutting size is the opening plus the rebate, minus the clearance, at each edge. The rows of sums are those of the same layout.
-- **Output.** That report is written once, and apart from the help nothing else goes to standard output. A mistake prints its error instead, and exits with 1.
+- **Output.** That report is written once, and apart from the help nothing else goes to standard output. A mistake prints its error instead, and exits with 1. A report or help that can't be written exits with 3.
 - **Spots.** Every error's spot lies in the line, its column is given, and showing it can't crash. For impossible dimensions, the spot is the size that the frame uses up, the division that doesn't add up, or the share that comes to 0 mm.
 
 Where the proofs stop, and what's only tested:
-- **That every line which follows the grammar is accepted,** and that a syntax error's spot is where the line leaves the grammar. The parser is compared with a plain reader of the grammar, on every line that's one slip away from three samples.
+- **That a syntax error's spot is where the line leaves the grammar.** The parser is compared with a plain reader of the grammar, on every line that's one slip away from three samples.
 - **Lining up the tables.** The proof ends with the rows that are given to the library's `format_table`.
-- **The errors' words,** that the parser passes a profile's error on unchanged, and that the carets line up under the spot.
-- **Getting the line** from the argument or standard input, and the limits of nine digits and 1000 deep.
+- **That a profile's error is on the number that's wrong.** That's proved where the profile is worked out. That the parser passes it on is tested, for each edge and each way to give its numbers.
+- **The errors' words,** and that the carets line up under the spot.
+- **Telling the window from `--help`** or from too many arguments, and that nesting is refused beyond 1000 deep and no sooner.
 
 A plain model also checks the whole report, or the error's spot, on 1000 made-up windows. The claims are about runs that finish: indexes and overflow are checked at run time, and a script tries the largest numbers, 200,000 panes and the deepest nesting. The claims on reading use src/grammar.stet, which has to change whenever the grammar above does.
