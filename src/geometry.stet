@@ -4,7 +4,7 @@ import ./sizing { Length, max_number }
 
 pub type Clearance = Int where 0 <= it <= max_number
 
-// The cross-section of a bar or of one side of the frame.
+// The cross-section of a bar, or of one side of the frame or of a sash.
 pub data Profile { width: Length, rebate: Length, clearance: Clearance }
   where clearance < rebate < width
 
@@ -12,15 +12,20 @@ pub data Profile { width: Length, rebate: Length, clearance: Clearance }
 pub type Bar = Profile where 2 * it.rebate < it.width
 
 // Mullions divide an opening across, and transoms divide it down.
-pub table Axis | dimension: Str | bar: Str {
-  across       | "width"        | "mullion"
-  down         | "height"       | "transom"
+pub table Axis | dimension: Str | bar: Str  | first_edge: Str | last_edge: Str {
+  across       | "width"        | "mullion" | "left"          | "right"
+  down         | "height"       | "transom" | "top"           | "bottom"
 }
 
 // A visible opening along one axis, with the profile at each end of it.
 pub data Extent { start: Length, size: Length, before: Profile, after: Profile }
 
 pub fn Extent.end(self) -> Int { @start + @size }
+
+// For the inside of the frame or of a sash, these give its outside.
+pub fn Extent.outside_start(self) -> Int { @start - @before.width }
+
+pub fn Extent.outside_end(self) -> Int { @end() + @after.width }
 
 // At each end the glass is held, and doesn't go past the back of the recess.
 pub fn Extent.glass_start(self) -> Int {

@@ -1,5 +1,5 @@
 // A window as its maker describes it, before any size is worked out.
-import ./geometry { Axis, Bar, Profile }
+import ./geometry { Axis, Bar, Clearance, Profile }
 import ./problem { Span }
 import ./sizing { Length, Sizing }
 
@@ -7,6 +7,9 @@ import ./sizing { Length, Sizing }
 pub data Outline { size: Length, before: Profile, after: Profile, span: Span }
 
 pub spec fn Outline.inside_size(self) -> Int { @size - @before.width - @after.width }
+
+// `member` is the profile of the top and both sides, and `gap` is the room that's left around them.
+pub data Sash { member: Profile, bottom_rail: Profile, gap: Clearance, span: Span }
 
 // A window or an opening that has no division is one pane.
 pub data Window { across: Outline, down: Outline, division: Division? }
