@@ -39,7 +39,13 @@ proof fn division_agrees(line: [u8], at: Int, written: Division?, one: Settings,
 
   if written is some(division) {
     prove every opening in division.openings { is_opening(line, opening, other) } by {
-      division_agrees(line, blanks_end(line, opening.span.end), opening.division, one, other)
+      division_agrees(
+        line,
+        blanks_end(line, opening.span.end),
+        opening.contents.division,
+        one,
+        other,
+      )
     }
 
     prove every own: Section? {
@@ -114,7 +120,7 @@ pub proof fn says_with(line: [u8], read: Settings) {
   } by {
     prove blanks_end(line, window.down.span.end) == first
     settings_agree(line, setting_starts(line, first), settings, read)
-    division_agrees(line, settings_end(line, first), window.division, settings, read)
+    division_agrees(line, settings_end(line, first), window.contents.division, settings, read)
   }
 }
 

@@ -12,9 +12,19 @@ pub data Profile { width: Length, rebate: Length, clearance: Clearance }
 pub type Bar = Profile where 2 * it.rebate < it.width
 
 // Mullions divide an opening across, and transoms divide it down.
-pub table Axis | dimension: Str | bar: Str  | first_edge: Str | last_edge: Str {
-  across       | "width"        | "mullion" | "left"          | "right"
-  down         | "height"       | "transom" | "top"           | "bottom"
+pub table Axis | dimension: Str | first_edge: Str | last_edge: Str {
+  across       | "width"        | "left"          | "right"
+  down         | "height"       | "top"           | "bottom"
+}
+
+// What a division's bars are part of.
+pub type Holder = frame | sash
+
+pub table Axis.bar(self, holder: Holder) -> Str {
+  :across | :frame => "mullion"
+  :down   | :frame => "transom"
+  :across | :sash  => "vertical bar"
+  :down   | :sash  => "horizontal bar"
 }
 
 // A visible opening along one axis, with the profile at each end of it.

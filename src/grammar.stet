@@ -166,12 +166,17 @@ pub spec fn next_after(line: [u8], end: Int, division: Division?) -> Int {
 }
 
 pub spec fn after_opening(line: [u8], opening: Opening) -> Int {
-  next_after(line, opening.span.end, opening.division)
+  next_after(line, opening.span.end, opening.contents.division)
 }
 
 pub spec fn is_opening(line: [u8], opening: Opening, settings: Settings) -> Bool {
   is_sizing_at(line, opening.span, opening.sizing)
-    and is_division_at(line, blanks_end(line, opening.span.end), opening.division, settings)
+    and is_division_at(
+      line,
+      blanks_end(line, opening.span.end),
+      opening.contents.division,
+      settings,
+    )
 }
 
 // Whether the brackets at `at` hold `written` and nothing else, or there are none if it's none.
@@ -205,7 +210,8 @@ spec fn is_size_at(line: [u8], at: Int, outline: Outline) -> Bool {
 
 // Whether `line`, from its start to its end, says `window` with these `settings`.
 pub spec fn says(line: [u8], window: Window, settings: Settings) -> Bool {
-  Window { across, down, division } = window
+  Window { across, down, contents } = window
+  division = contents.division
   times = blanks_end(line, across.span.end)
   first_setting = blanks_end(line, down.span.end)
   bracket = settings_end(line, first_setting)

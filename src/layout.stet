@@ -1,14 +1,24 @@
 // Works out where every opening of a window is.
-import ./geometry { Axis, Cell, Extent }
+import ./geometry { Axis, Cell, Extent, Holder }
 import ./problem { Problem, Span }
-import ./sizing { Length, adds_up, due_size, fits }
+import ./sash { fit_sash, is_inside_of, laps_into }
+import ./sizing { Length, adds_up, fits }
+import ./space { Space, space_inside, space_of }
 import ./split { is_as_asked, marks_misfit, split, tiles }
-import ./window { Division, Outline, Window }
+import ./window { Contents, Division, Outline, Window }
 
 // An opening and all that's inside it. It's one pane unless it's divided.
-pub type Layout { pub readonly cell: Cell, pub readonly divided: Divided? }
+pub type Layout {
+  pub readonly cell: Cell,
+  pub readonly sash: Cell?,  // the inside of the opening's sash, if it has one
+  pub readonly divided: Divided?,
+}
+  claim if @sash is some(inside) { laps_into(inside, @cell) }
   // At every depth, the openings and bars cover exactly the space that they divide.
-  claim if @divided is some(divided) { covers(divided, @cell) }
+  claim if @divided is some(divided) { covers(divided, @glazed()) }
+
+// What the one pane fills, or the division divides.
+pub fn Layout.glazed(self) -> Cell { @sash else @cell }
 
 pub data Divided { axis: Axis, parts: List<Layout> }
 
@@ -25,15 +35,23 @@ pub spec fn covers(divided: Divided, whole: Cell) -> Bool {
   }
 }
 
-// Whether `layout` is divided as `asked` says, at every depth.
-pub spec fn matches(layout: Layout, asked: Division?) -> Bool {
-  division = asked else return layout.divided is none
+// Whether `layout` has the sashes and divisions that `asked` says, at every depth.
+pub spec fn matches(layout: Layout, asked: Contents) -> Bool {
+  if asked.sash is some(sash) {
+    if not (layout.sash is some(inside) and is_inside_of(inside, sash, layout.cell)) {
+      return false
+    }
+  } else if layout.sash is not none {
+    return false
+  }
+
+  division = asked.division else return layout.divided is none
   divided = layout.divided else return false
   divided.axis == division.axis
     and divided.parts.size == division.openings.size
-    and is_as_asked(divided.extents(), division, layout.cell.along(division.axis).size)
+    and is_as_asked(divided.extents(), division, layout.glazed().along(division.axis).size)
     and every i in 0..divided.parts.size {
-      matches(divided.parts[i], division.openings[i].division)
+      matches(divided.parts[i], division.openings[i].contents)
     }
 }
 
@@ -45,71 +63,55 @@ pub spec fn fills(extent: Extent, outline: Outline) -> Bool {
     and outline.before.width + extent.size + outline.after.width == outline.size
 }
 
-// The visible size of an opening, as the rules give it.
-pub spec data Space { width: Int, height: Int }
-
-pub spec fn Space.along(self, axis: Axis) -> Int {
-  if axis is :across { @width } else { @height }
-}
-
-pub spec fn Space.part(self, division: Division, at: Int) -> Space {
-  require 0 <= at < division.openings.size
-
-  size = due_size(division.room_in(@along(division.axis)), division.sizings(), at)
-  match division.axis {
-    :across => Space { width: size, height: @height }
-    :down => Space { width: @width, height: size }
-  }
-}
-
-pub spec fn space_inside(window: Window) -> Space {
-  Space { width: window.across.inside_size(), height: window.down.inside_size() }
-}
-
-// Whether, at every depth, the sizes add up and each opening is at least 1 mm each way.
-pub spec fn is_possible(space: Space, asked: Division?) -> Bool {
-  if space.width < 1 or space.height < 1 { return false }
-  division = asked else return true
-  adds_up(division.room_in(space.along(division.axis)), division.sizings())
+// Whether, at every depth, the sashes fit, the sizes add up and each opening is at least 1 mm each
+// way.
+pub spec fn is_possible(space: Space, asked: Contents) -> Bool {
+  if space.across.size < 1 or space.down.size < 1 { return false }
+  if asked.sash is some(sash) and not space.holds(sash) { return false }
+  division = asked.division else return true
+  glazed = space.glazed(asked)
+  adds_up(division.room_in(glazed.along(division.axis).size), division.sizings())
     and every i in 0..division.openings.size {
-      is_possible(space.part(division, i), division.openings[i].division)
+      is_possible(glazed.part(division, i), division.openings[i].contents)
     }
 }
 
-// Whether `spot` is on a misfit in this division or in one inside it. A division is only blamed for
-// the space that it really has, so all those around it have to fit.
-pub spec fn marks_fault(spot: Span, space: Space, asked: Division?) -> Bool {
-  division = asked else return false
-  size = space.along(division.axis)
+// Whether `spot` is on a sash or a division that doesn't fit, here or further in. Each is only
+// blamed for the space that it really has, so all those around it have to fit.
+pub spec fn marks_fault(spot: Span, space: Space, asked: Contents) -> Bool {
+  if asked.sash is some(sash) and not space.holds(sash) { return spot == sash.span }
+  division = asked.division else return false
+  glazed = space.glazed(asked)
+  size = glazed.along(division.axis).size
   if not fits(division.room_in(size), division.sizings()) {
     return marks_misfit(spot, division, size)
   }
 
   any i in 0..division.openings.size {
-    marks_fault(spot, space.part(division, i), division.openings[i].division)
+    marks_fault(spot, glazed.part(division, i), division.openings[i].contents)
   }
 }
 
-// Whether `spot` is on a size that the frame uses up, or else on a division or share that's at
-// fault.
+// Whether `spot` is on a size that the frame uses up, or else on a sash, division or share that's
+// at fault.
 pub spec fn marks_impossible(spot: Span, window: Window) -> Bool {
   space = space_inside(window)
-  if space.width < 1 { return spot == window.across.span }
-  if space.height < 1 { return spot == window.down.span }
-  marks_fault(spot, space, window.division)
+  if space.across.size < 1 { return spot == window.across.span }
+  if space.down.size < 1 { return spot == window.down.span }
+  marks_fault(spot, space, window.contents)
 }
 
 pub fn lay_out(window: Window) -> Layout {
-  claim succeeds == is_possible(space_inside(window), window.division)
+  claim succeeds == is_possible(space_inside(window), window.contents)
   claim if fails problem { marks_impossible(problem.span, window) }
   claim if succeeds {
     fills(result.cell.across, window.across) and fills(result.cell.down, window.down)
   }
 
-  claim if succeeds { matches(result, window.division) }
+  claim if succeeds { matches(result, window.contents) }
 
   inside = Cell { across: inside_of(window.across, :across), down: inside_of(window.down, :down) }
-  lay_out_cell(inside, window.division)
+  lay_out_cell(inside, window.contents, :frame)
 }
 
 fn inside_of(outline: Outline, axis: Axis) -> Extent {
@@ -123,31 +125,32 @@ fn inside_of(outline: Outline, axis: Axis) -> Extent {
   Extent { start: before.width, size, before, after }
 }
 
-fn lay_out_cell(cell: Cell, asked: Division?) -> Layout {
-  spec space = Space { width: cell.across.size, height: cell.down.size }
+fn lay_out_cell(cell: Cell, asked: Contents, around: Holder) -> Layout {
+  spec space = space_of(cell)
   claim succeeds == is_possible(space, asked)
   claim if fails problem { marks_fault(problem.span, space, asked) }
   claim if succeeds { result.cell == cell and matches(result, asked) }
 
-  division = asked else return Layout { cell, divided: none }
-  axis = division.axis
-  extents = split(cell.along(axis), division)
+  sash: Cell? = if asked.sash is some(wanted) { fit_sash(cell, wanted) } else { none }
+  division = asked.division else return Layout { cell, sash, divided: none }
+  (glazed, axis, holder) = (sash else cell, division.axis, asked.holder(around))
+  extents = split(glazed.along(axis), division, holder)
   var parts = List<Layout>()
   for i, extent in extents {
     invariant parts.size == i
     invariant every k in 0..i {
-      parts[k].cell == cell.narrowed(axis, extents[k])
-        and matches(parts[k], division.openings[k].division)
+      parts[k].cell == glazed.narrowed(axis, extents[k])
+        and matches(parts[k], division.openings[k].contents)
     }
 
     invariant every k in 0..i {
-      is_possible(space.part(division, k), division.openings[k].division)
+      is_possible(space.glazed(asked).part(division, k), division.openings[k].contents)
     }
 
-    parts.push(lay_out_cell(cell.narrowed(axis, extent), division.openings[i].division))
+    parts.push(lay_out_cell(glazed.narrowed(axis, extent), division.openings[i].contents, holder))
   }
 
   divided = Divided { axis, parts }
   prove divided.extents() == extents
-  Layout { cell, divided }
+  Layout { cell, sash, divided }
 }

@@ -9,7 +9,7 @@ import ./problem { Problem, Span }
 import ./settings { Section, Settings, read_section, read_settings }
 import ./sizing { Sizing }
 import ./tokens { Number, Tokens }
-import ./window { Division, Opening, Outline, Window }
+import ./window { Contents, Division, Opening, Outline, Window }
 
 // This keeps the recursion, here and in all that walks a window, from running out of stack.
 const max_nesting = 1000
@@ -61,7 +61,7 @@ pub fn parse(line: Str) -> Window {
       after: settings.side(:sill, size_span),
       span: height.span,
     },
-    division,
+    contents: Contents { division },
   }
 }
 
@@ -213,7 +213,7 @@ fn parse_bar(edit tokens: Tokens, settings: Settings, required: Axis?) -> (Axis,
   if required is some(earlier) and earlier != axis {
     fail Problem {
       span,
-      message: "a {axis.bar} can't share a division with a {earlier.bar}: put one of them in brackets of its own",
+      message: "a {axis.bar(:frame)} can't share a division with a {earlier.bar(:frame)}: put one of them in brackets of its own",
     }
   }
 
@@ -276,7 +276,11 @@ fn parse_opening(edit tokens: Tokens, settings: Settings) -> Opening {
   start = tokens.skip_blanks()
   sizing = parse_sizing(edit tokens)
   span = tokens.span_since(start)
-  Opening { sizing, span, division: parse_any_division(edit tokens, settings) }
+  Opening {
+    sizing,
+    span,
+    contents: Contents { division: parse_any_division(edit tokens, settings) },
+  }
 }
 
 // No blank may come before a weight's "*". Otherwise "500 *", which lacks a bar, would be a share.

@@ -23,7 +23,7 @@ test "a window has a size and a frame" {
   )
   expect (window.across.size, window.down.size) == (900, 600)
   expect window.down.after == Profile { width: 50, rebate: 12, clearance: 0 }
-  expect window.division is none
+  expect window.contents.division is none
 }
 
 test "a setting that starts with r or c needs no blank after a profile" {
@@ -76,7 +76,9 @@ test "a frame that can't hold glass is refused" {
 
 const head = "900x600 frame=50 mullion=40 transom=30 rebate=12 clearance=3"
 
-fn division_of(text: Str) -> Division { parse("{head} {text}").division else panic("it's divided") }
+fn division_of(text: Str) -> Division {
+  parse("{head} {text}").contents.division else panic("it's divided")
+}
 
 test "divisions nest" {
   outer = division_of(
@@ -86,7 +88,7 @@ test "divisions nest" {
   expect outer.openings.map(opening => opening.sizing) == [:fixed(500), :share(2), :share(1)]
   expect outer.bars.map(bar => bar.width) == [40, 40]
 
-  inner = outer.openings[1].division else panic("it's divided")
+  inner = outer.openings[1].contents.division else panic("it's divided")
   expect inner.axis == :down
   expect inner.openings.map(opening => opening.sizing) == [:fixed(300), :share(1)]
   expect inner.bars == [Profile { width: 30, rebate: 12, clearance: 3 }]
@@ -146,7 +148,7 @@ test "a side of the frame falls back on the frame, and then on the window" {
 
 test "one bar falls back on its kind, and then on the window" {
   line = "900x600 frame=50 mullion=40r10 rebate=12 clearance=3 [* |(22r8c1) * | ( 60 ) * | *]"
-  division = parse(line).division else panic("it's divided")
+  division = parse(line).contents.division else panic("it's divided")
   expect division.bars.map(bar => bar.numbers()) == [(22, 8, 1), (60, 10, 3), (40, 10, 3)]
   expect parse("900x600 frame=50r12c3 [* --(22r8c1) *]") succeeds
 }

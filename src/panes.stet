@@ -15,14 +15,14 @@ pub fn number_in(parent: Str, index: Size) -> Text {
 
 // The openings that aren't divided, in the order that they're written.
 pub spec fn undivided(layout: Layout) -> [Cell] {
-  divided = layout.divided else return [layout.cell]
+  divided = layout.divided else return [layout.glazed()]
   divided.parts.flat_map(part => undivided(part))
 }
 
 // Whether `pane` is the opening that its number leads to, where `layout` has the number `number`.
 pub spec fn is_numbered(pane: Pane, layout: Layout, number: [u8]) -> Bool {
   divided = layout.divided
-    else return pane.cell == layout.cell
+    else return pane.cell == layout.glazed()
       and pane.number == if number.size == 0 { "1".bytes } else { number }
   any i in 0..divided.parts.size {
     is_numbered(pane, divided.parts[i], prefix_of(number) + decimal(i + 1))
@@ -62,8 +62,9 @@ pub fn list_panes(layout: Layout, number: Str = "") -> List<Pane> {
     every i in 0..j { is_clear_of(result[i].cell, result[j].cell) }
   }
 
-  divided = layout.divided
-    else return [Pane { number: if number.is_empty() { "1" } else { number }, cell: layout.cell }]
+  divided = layout.divided else return [
+    Pane { number: if number.is_empty() { "1" } else { number }, cell: layout.glazed() },
+  ]
 
   spec axis = divided.axis
   spec parts = divided.parts
@@ -77,7 +78,7 @@ pub fn list_panes(layout: Layout, number: Str = "") -> List<Pane> {
 
     invariant every pane in panes { place_in(pane.number, number) <= at }
 
-    proof part_fits(divided, layout.cell, at)
+    proof part_fits(divided, layout.glazed(), at)
     inside = list_panes(part, number_in(number, at))
     prove every pane in inside {
       is_under(pane.number, number) and place_in(pane.number, number) == at + 1

@@ -2,43 +2,8 @@
 import ./geometry { Axis, Cell, Extent, Profile }
 import ./problem { Problem }
 import ./sizing { Length }
+import ./space { space_of }
 import ./window { Sash }
-
-// An opening along one axis, as the rules give it: its visible size, and the rebate at each end.
-pub spec data Stretch { size: Int, before: Int, after: Int }
-
-pub spec data Space { across: Stretch, down: Stretch }
-
-pub spec fn space_of(cell: Cell) -> Space {
-  Space { across: stretch_of(cell.across), down: stretch_of(cell.down) }
-}
-
-spec fn stretch_of(extent: Extent) -> Stretch {
-  Stretch { size: extent.size, before: extent.before.rebate, after: extent.after.rebate }
-}
-
-// What's left between a sash's members, when it's in this space.
-pub spec fn Space.inside(self, sash: Sash) -> Space {
-  Space {
-    across: @across.inside(sash.member, sash.member, sash.gap),
-    down: @down.inside(sash.member, sash.bottom_rail, sash.gap),
-  }
-}
-
-spec fn Stretch.inside(self, first: Profile, last: Profile, gap: Int) -> Stretch {
-  outside = @size + (@before - gap) + (@after - gap)
-  Stretch { size: outside - first.width - last.width, before: first.rebate, after: last.rebate }
-}
-
-// Whether each member lies partly in its rebate and partly out of it, and they leave an opening.
-pub spec fn Space.holds(self, sash: Sash) -> Bool {
-  0 < @across.before - sash.gap < sash.member.width
-    and 0 < @across.after - sash.gap < sash.member.width
-    and 0 < @down.before - sash.gap < sash.member.width
-    and 0 < @down.after - sash.gap < sash.bottom_rail.width
-    and @inside(sash).across.size >= 1
-    and @inside(sash).down.size >= 1
-}
 
 // Whether `inside` has the members of `sash`, and they end a gap short of the back of each rebate.
 pub spec fn is_inside_of(inside: Cell, sash: Sash, opening: Cell) -> Bool {

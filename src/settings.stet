@@ -251,7 +251,7 @@ pub fn Settings.bar(self, axis: Axis, own: Section?, needed_at: Span) -> Bar {
   claim if applied.holds_glass() { succeeds and applied.gives(result) } else { fails }
   claim if fails problem { applied.marks_fault(problem.span, needed_at) }
 
-  @profile(own, bar_along(axis), axis.bar, needed_at)
+  @profile(own, bar_along(axis), axis.bar(:frame), needed_at)
 }
 
 table bar_along(axis: Axis) -> Member {

@@ -1,5 +1,5 @@
 // Splits one extent into the openings of a division, with a bar between each two.
-import ./geometry { Extent }
+import ./geometry { Extent, Holder }
 import ./problem { Problem, Span }
 import ./sizing { Misfit, adds_up, divide, due_size, fits, is_due }
 import ./window { Division }
@@ -46,7 +46,7 @@ pub spec fn marks_misfit(spot: Span, division: Division, space: Int) -> Bool {
   }
 }
 
-pub fn split(whole: Extent, division: Division) -> List<Extent> {
+pub fn split(whole: Extent, division: Division, holder: Holder) -> List<Extent> {
   claim succeeds == fits(division.room_in(whole.size), division.sizings())
   claim if fails problem { marks_misfit(problem.span, division, whole.size) }
   claim if succeeds {
@@ -60,7 +60,7 @@ pub fn split(whole: Extent, division: Division) -> List<Extent> {
   bars = division.bars
   room = whole.size - bars.sum(bar => bar.width)
   sizes = divide(room, division.openings.map(opening => opening.sizing)) catch misfit {
-    fail explain(misfit, division, whole.size)
+    fail explain(misfit, division, holder, whole.size)
   }
 
   var parts = List<Extent>(), start = Int(whole.start)
@@ -93,10 +93,10 @@ pub fn split(whole: Extent, division: Division) -> List<Extent> {
   parts
 }
 
-fn explain(misfit: Misfit, division: Division, space: Int) -> Problem {
+fn explain(misfit: Misfit, division: Division, holder: Holder, space: Int) -> Problem {
   used = division.bars.sum(bar => bar.width)
     + division.openings.sum(opening => opening.sizing.fixed_size())
-  totals = "the {division.axis.dimension} here is {space} mm, and the {division.axis.bar}s and fixed sizes take {used} mm"
+  totals = "the {division.axis.dimension} here is {space} mm, and the {division.axis.bar(holder)}s and fixed sizes take {used} mm"
   match misfit {
     :overfull => Problem { span: division.span, message: "{totals}: {used - space} mm too much" }
     :unfilled => Problem {

@@ -1,9 +1,10 @@
 // Shows that whatever the layout may point to was read from the line.
 import ./grammar { is_division_at, is_opening, says }
-import ./layout { Space, marks_fault, marks_impossible, space_inside }
+import ./layout { marks_fault, marks_impossible }
 import ./problem { Span }
 import ./settings { Settings }
-import ./window { Division, Window }
+import ./space { Space, space_inside }
+import ./window { Contents, Division, Window }
 
 pub proof fn spots_are_in_line(line: [u8], window: Window) {
   require any settings: Settings { says(line, window, settings) }
@@ -18,7 +19,8 @@ pub proof fn spots_are_in_line(line: [u8], window: Window) {
       }
     }
   } by {
-    if window.division is some(division) and marks_fault(spot, space_inside(window), division) {
+    if window.contents.division is some(division)
+        and marks_fault(spot, space_inside(window), window.contents) {
       fault_is_in_line(line, division, settings, spot, space_inside(window))
     }
   }
@@ -32,15 +34,15 @@ proof fn fault_is_in_line(
   space: Space,
 ) {
   require is_division_at(line, division.span.start, division, settings),
-    marks_fault(spot, space, division)
+    marks_fault(spot, space, Contents { division })
   claim spot.start < spot.end <= line.size
 
   prove every i, opening in division.openings {
-    if marks_fault(spot, space.part(division, i), opening.division) {
+    if marks_fault(spot, space.part(division, i), opening.contents) {
       spot.start < spot.end <= line.size
     }
   } by {
-    if opening.division is some(inner) {
+    if opening.contents.division is some(inner) {
       fault_is_in_line(line, inner, settings, spot, space.part(division, i))
     }
   }

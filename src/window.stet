@@ -1,5 +1,5 @@
 // A window as its maker describes it, before any size is worked out.
-import ./geometry { Axis, Bar, Clearance, Profile }
+import ./geometry { Axis, Bar, Clearance, Holder, Profile }
 import ./problem { Span }
 import ./sizing { Length, Sizing }
 
@@ -11,10 +11,18 @@ pub spec fn Outline.inside_size(self) -> Int { @size - @before.width - @after.wi
 // `member` is the profile of the top and both sides, and `gap` is the room that's left around them.
 pub data Sash { member: Profile, bottom_rail: Profile, gap: Clearance, span: Span }
 
-// A window or an opening that has no division is one pane.
-pub data Window { across: Outline, down: Outline, division: Division? }
+// What's in the frame or in an opening. If there's a sash, the division is of the sash's inside.
+// With no division, there's one pane.
+pub data Contents { sash: Sash? = none, division: Division? = none }
 
-pub data Opening { sizing: Sizing, span: Span, division: Division? }
+// What the division's bars are part of, if those around these contents are part of `around`.
+pub fn Contents.holder(self, around: Holder) -> Holder {
+  if @sash is none { around } else { :sash }
+}
+
+pub data Window { across: Outline, down: Outline, contents: Contents }
+
+pub data Opening { sizing: Sizing, span: Span, contents: Contents }
 
 // `bars[i]` lies between `openings[i]` and `openings[i + 1]`.
 pub data Division { axis: Axis, openings: List<Opening>, bars: List<Bar>, span: Span }
