@@ -11,6 +11,7 @@ import ./window { Division, Window }
 spec fn agree(one: Settings, other: Settings) -> Bool {
   one.rebate == other.rebate
     and one.clearance == other.clearance
+    and one.gap == other.gap
     and every member: Member { one.sections.get(member) == other.sections.get(member) }
 }
 
@@ -21,6 +22,7 @@ proof fn settings_agree(line: [u8], starts: [Int], one: Settings, other: Setting
 
   prove has_setting(one, "rebate") == has_setting(other, "rebate")
   prove has_setting(one, "clearance") == has_setting(other, "clearance")
+  prove has_setting(one, "gap") == has_setting(other, "gap")
   prove every member: Member { one.sections.get(member) == other.sections.get(member) } by {
     member_agrees(line, starts, one, other, member)
   }

@@ -72,7 +72,8 @@ spec fn value_start(line: [u8], at: Int) -> Int { blanks_end(line, equals_sign(l
 
 pub spec fn next_setting(line: [u8], at: Int) -> Int {
   value = value_start(line, at)
-  is_number = word_at(line, at) == "rebate" or word_at(line, at) == "clearance"
+  is_number =
+    word_at(line, at) == "rebate" or word_at(line, at) == "clearance" or word_at(line, at) == "gap"
   blanks_end(line, if is_number { digits_end(line, value) } else { section_end(line, value) })
 }
 
@@ -101,6 +102,10 @@ pub spec fn is_setting_at(line: [u8], at: Int, settings: Settings) -> Bool {
     return settings.clearance is some(clearance) and is_number_at(line, value, clearance)
   }
 
+  if name == "gap" {
+    return settings.gap is some(gap) and is_number_at(line, value, gap)
+  }
+
   member_named(name) is some(member)
     and settings.sections.get(member) is some(section)
     and is_section_at(line, value, section)
@@ -113,6 +118,7 @@ spec fn member_named(name: [u8]) -> Member? {
 pub spec fn has_setting(settings: Settings, name: [u8]) -> Bool {
   if name == "rebate" { return settings.rebate is not none }
   if name == "clearance" { return settings.clearance is not none }
+  if name == "gap" { return settings.gap is not none }
   member_named(name) is some(member) and settings.sections.has(member)
 }
 

@@ -42,11 +42,13 @@ fn Reader.profile(edit self, starts: [Int]) -> List<Int> {
 fn Reader.settings(edit self, starts: [Int]) -> List<Int> {
   if starts.is_empty() { return [] }
   var ends = List<Int>()
-  for name in ["frame", "left", "right", "head", "sill", "mullion", "transom"] {
+  for name in [
+    "frame", "left", "right", "head", "sill", "mullion", "transom", "sash", "bottomrail", "bar",
+  ] {
     ends.append(@profile(@token(@token(starts, name), "=")))
   }
 
-  for name in ["rebate", "clearance"] {
+  for name in ["rebate", "clearance", "gap"] {
     ends.append(@number(@blanks(@token(@token(starts, name), "="))))
   }
 

@@ -45,11 +45,19 @@ test "a bad size is refused" {
 test "a bad setting is refused" {
   expect_refused(
     "9x9 «mulion»=4",
-    `"mulion" isn't a setting: use frame, left, right, head, sill, mullion, transom, rebate or clearance`,
+    `"mulion" isn't a setting: use frame, left, right, head, sill, mullion, transom, sash, bottomrail, bar, rebate, clearance or gap`,
   )
   expect_refused("9x9 rebate=2 «rebate»=2", "rebate is set twice")
   expect_refused("9x9 frame «4»", `expected "=", but found "4"`)
   expect_refused("9x9 frame=4«,»5 rebate=2", `expected a setting or "[", but found ","`)
+}
+
+test "with no sash, its settings are checked for their syntax alone" {
+  plain = "9x9 frame=3 rebate=2 clearance=1"
+  expect parse("{plain} sash=0 bottomrail=1r5c9 bar=2r0 gap=99") == parse(plain)
+  expect_refused("{plain} gap=«1.5»", "a gap must be a whole number")
+  expect_refused("{plain} gap=0 «gap»=0", "gap is set twice")
+  expect_refused("{plain} bar=22r« »8", "expected a rebate, but found a space")
 }
 
 test "nothing has a default" {

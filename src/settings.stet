@@ -50,18 +50,23 @@ pub table Member | noun: Str {
   sill           | "sill"
   mullion        | "mullion"
   transom        | "transom"
+  sash           | "sash"
+  bottomrail     | "bottom rail"
+  bar            | "bar"
 }
 
 pub type Settings {
   pub readonly sections: Map<Member, Section>,
   pub readonly rebate: Number?,
   pub readonly clearance: Number?,
+  pub readonly gap: Number?,
 }
 
 // Whether every number has a spot in `line` for an error to point to.
 pub spec fn Settings.is_in(self, line: [u8]) -> Bool {
   is_any_in(@rebate, line)
     and is_any_in(@clearance, line)
+    and is_any_in(@gap, line)
     and every _, section in @sections { section.is_in(line) }
 }
 
@@ -85,7 +90,7 @@ pub fn read_settings(edit tokens: Tokens) -> Settings {
     }
   }
 
-  var settings = Settings { sections: Map(), rebate: none, clearance: none }
+  var settings = Settings { sections: Map(), rebate: none, clearance: none, gap: none }
   var seen = Set<Text>()
   spec var done: [Int] = []  // where each setting so far starts
   loop {
@@ -174,9 +179,15 @@ fn Settings.read_value(edit self, edit tokens: Tokens, name: Str, span: Span) {
   } else if name == "clearance" {
     expect_equals_sign(edit tokens)
     @clearance = tokens.number("a clearance")
+  } else if name == "gap" {
+    expect_equals_sign(edit tokens)
+    @gap = tokens.number("a gap")
   } else {
     members = Member.all.map(member => member.name).join(", ")
-    fail Problem { span, message: "\"{name}\" isn't a setting: use {members}, rebate or clearance" }
+    fail Problem {
+      span,
+      message: "\"{name}\" isn't a setting: use {members}, rebate, clearance or gap",
+    }
   }
 }
 
