@@ -1,11 +1,12 @@
 // Facts about the grammar that show that the parser accepts every line which says a window.
+import ./geometry { Holder }
 import ./grammar {
-  after_opening, are_settings_at, blanks_end, digits_end, has_setting, has_whole_number, is_bar_at,
-  is_division_at, is_opening, is_setting_at, next_setting, says, says_a_window, setting_starts,
-  settings_end, word_at,
+  after_opening, are_contents_at, are_settings_at, blanks_end, digits_end, has_setting,
+  has_whole_number, is_bar_at, is_division_at, is_opening, is_setting_at, next_setting, says,
+  says_a_window, setting_starts, settings_end, word_at,
 }
 import ./settings { Member, Section, Settings }
-import ./window { Division, Window }
+import ./window { Contents, Division, Window }
 
 // Whether the two have the same numbers, in whatever order they were added.
 spec fn agree(one: Settings, other: Settings) -> Bool {
@@ -35,23 +36,25 @@ proof fn member_agrees(line: [u8], starts: [Int], one: Settings, other: Settings
   prove has_setting(one, member.name) == one.sections.has(member)
 }
 
-proof fn division_agrees(line: [u8], at: Int, written: Division?, one: Settings, other: Settings) {
-  require agree(one, other), is_division_at(line, at, written, one)
-  claim is_division_at(line, at, written, other)
+proof fn contents_agree(
+  line: [u8],
+  at: Int,
+  written: Contents,
+  one: Settings,
+  other: Settings,
+  around: Holder,
+) {
+  require agree(one, other), are_contents_at(line, at, written, one, around)
+  claim are_contents_at(line, at, written, other, around)
 
-  if written is some(division) {
-    prove every opening in division.openings { is_opening(line, opening, other) } by {
-      division_agrees(
-        line,
-        blanks_end(line, opening.span.end),
-        opening.contents.division,
-        one,
-        other,
-      )
+  spec holder = written.holder(around)
+  if written.division is some(division) {
+    prove every opening in division.openings { is_opening(line, opening, other, holder) } by {
+      contents_agree(line, blanks_end(line, opening.span.end), opening.contents, one, other, holder)
     }
 
     prove every own: Section? {
-      one.for_bar(division.axis, own) == other.for_bar(division.axis, own)
+      one.for_bar(division.axis, holder, own) == other.for_bar(division.axis, holder, own)
     }
   }
 }
@@ -122,23 +125,36 @@ pub proof fn says_with(line: [u8], read: Settings) {
   } by {
     prove blanks_end(line, window.down.span.end) == first
     settings_agree(line, setting_starts(line, first), settings, read)
-    division_agrees(line, settings_end(line, first), window.contents.division, settings, read)
+    contents_agree(line, settings_end(line, first), window.contents, settings, read, :frame)
   }
 }
 
 // Whether a bar and another opening follow the opening at `index`.
-pub spec fn goes_on(line: [u8], division: Division, settings: Settings, index: Int) -> Bool {
+pub spec fn goes_on(
+  line: [u8],
+  division: Division,
+  settings: Settings,
+  holder: Holder,
+  index: Int,
+) -> Bool {
   if not (0 <= index < division.bars.size) { return false }
   (at, next) = (after_opening(line, division.openings[index]), division.openings[index + 1])
-  is_bar_at(line, at, next.span.start, division.axis, division.bars[index], settings)
+  is_bar_at(line, at, next.span.start, division.axis, division.bars[index], settings, holder)
     and not appears_at(line, "]", at)
-    and is_opening(line, next, settings)
+    and is_opening(line, next, settings, holder)
     and not appears_at(line, ".", after_opening(line, next))
 }
 
-pub proof fn bar_follows(line: [u8], at: Int, division: Division, settings: Settings, index: Int) {
-  require is_division_at(line, at, division, settings), 0 <= index < division.bars.size
-  claim goes_on(line, division, settings, index)
+pub proof fn bar_follows(
+  line: [u8],
+  at: Int,
+  division: Division,
+  settings: Settings,
+  holder: Holder,
+  index: Int,
+) {
+  require is_division_at(line, at, division, settings, holder), 0 <= index < division.bars.size
+  claim goes_on(line, division, settings, holder, index)
 
   prove not appears_at(line, ".", after_opening(line, division.openings[index + 1])) by {
     cases index + 1 < division.bars.size

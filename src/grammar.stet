@@ -1,11 +1,11 @@
 // What a line says, by README.md's grammar. Only claims use this, and it shares no code with the
 // parser. Each `at` is a position in the line.
-import ./geometry { Axis, Profile }
+import ./geometry { Axis, Holder, Profile }
 import ./problem { Span }
 import ./settings { Member, Section, Settings }
 import ./sizing { Sizing }
 import ./tokens { Number }
-import ./window { Division, Opening, Outline, Window }
+import ./window { Contents, Division, Opening, Outline, Window }
 
 pub spec fn blanks_end(line: [u8], at: Int) -> Int { run_end(line, at, ascii_set(" \t")) }
 
@@ -151,18 +151,19 @@ pub spec fn is_bar_at(
   axis: Axis,
   bar: Profile,
   settings: Settings,
+  holder: Holder,
 ) -> Bool {
   mark: [u8] = if axis is :across { "|" } else { "--" }
   open = blanks_end(line, at + mark.size)
   if not appears_at(line, mark, at) { return false }
   if not appears_at(line, "(", open) {
-    return next == open and settings.for_bar(axis, none).gives(bar)
+    return next == open and settings.for_bar(axis, holder, none).gives(bar)
   }
 
   start = blanks_end(line, open + 1)
   close = blanks_end(line, section_end(line, start))
   appears_at(line, ")", close) and next == blanks_end(line, close + 1) and any own: Section {
-    is_section_at(line, start, own) and settings.for_bar(axis, own).gives(bar)
+    is_section_at(line, start, own) and settings.for_bar(axis, holder, own).gives(bar)
   }
 }
 
@@ -171,22 +172,57 @@ pub spec fn next_after(line: [u8], end: Int, division: Division?) -> Int {
   blanks_end(line, if division is some(written) { Int(written.span.end) } else { end })
 }
 
-pub spec fn after_opening(line: [u8], opening: Opening) -> Int {
-  next_after(line, opening.span.end, opening.contents.division)
+// The same, if it may have a sash.
+pub spec fn after_contents(line: [u8], end: Int, contents: Contents) -> Int {
+  sash = contents.sash else return next_after(line, end, contents.division)
+  blanks_end(line, sash.span.end)
 }
 
-pub spec fn is_opening(line: [u8], opening: Opening, settings: Settings) -> Bool {
+pub spec fn after_opening(line: [u8], opening: Opening) -> Int {
+  after_contents(line, opening.span.end, opening.contents)
+}
+
+pub spec fn is_opening(line: [u8], opening: Opening, settings: Settings, holder: Holder) -> Bool {
   is_sizing_at(line, opening.span, opening.sizing)
-    and is_division_at(
+    and are_contents_at(
       line,
       blanks_end(line, opening.span.end),
-      opening.contents.division,
+      opening.contents,
       settings,
+      holder,
     )
 }
 
+// Whether the braces at `at` are the sash of `written` and hold its division and nothing else, or
+// there are none if it has no sash. Only the frame's own openings may have one.
+pub spec fn are_contents_at(
+  line: [u8],
+  at: Int,
+  written: Contents,
+  settings: Settings,
+  holder: Holder,
+) -> Bool {
+  sash = written.sash else return not appears_at(line, "\{", at)
+    and is_division_at(line, at, written.division, settings, holder)
+  close = next_after(line, at + 1, written.division)
+  holder is :frame
+    and appears_at(line, "\{", at)
+    and appears_at(line, "}", close)
+    and sash.span.start == at
+    and sash.span.end == close + 1
+    and at < close
+    and settings.gives_sash(sash)
+    and is_division_at(line, blanks_end(line, at + 1), written.division, settings, :sash)
+}
+
 // Whether the brackets at `at` hold `written` and nothing else, or there are none if it's none.
-pub spec fn is_division_at(line: [u8], at: Int, written: Division?, settings: Settings) -> Bool {
+pub spec fn is_division_at(
+  line: [u8],
+  at: Int,
+  written: Division?,
+  settings: Settings,
+  holder: Holder,
+) -> Bool {
   division = written else return not appears_at(line, "[", at)
   Division { axis, openings, bars, span } = division
   close = after_opening(line, openings[bars.size])
@@ -197,7 +233,7 @@ pub spec fn is_division_at(line: [u8], at: Int, written: Division?, settings: Se
     and at < close
     and bars.size > 0
     and openings[0].span.start == blanks_end(line, at + 1)
-    and (every opening in openings { is_opening(line, opening, settings) })
+    and (every opening in openings { is_opening(line, opening, settings, holder) })
     and every i, bar in bars {
       is_bar_at(
         line,
@@ -206,6 +242,7 @@ pub spec fn is_division_at(line: [u8], at: Int, written: Division?, settings: Se
         axis,
         bar,
         settings,
+        holder,
       )
     }
 }
@@ -217,10 +254,9 @@ spec fn is_size_at(line: [u8], at: Int, outline: Outline) -> Bool {
 // Whether `line`, from its start to its end, says `window` with these `settings`.
 pub spec fn says(line: [u8], window: Window, settings: Settings) -> Bool {
   Window { across, down, contents } = window
-  division = contents.division
   times = blanks_end(line, across.span.end)
   first_setting = blanks_end(line, down.span.end)
-  bracket = settings_end(line, first_setting)
+  first_mark = settings_end(line, first_setting)
   is_size_at(line, blanks_end(line, 0), across)
     and appears_at(line, "x", times)
     and is_size_at(line, blanks_end(line, times + 1), down)
@@ -229,12 +265,13 @@ pub spec fn says(line: [u8], window: Window, settings: Settings) -> Bool {
     and settings.for_side(:right).gives(across.after)
     and settings.for_side(:head).gives(down.before)
     and settings.for_side(:sill).gives(down.after)
-    and is_division_at(line, bracket, division, settings)
-    and next_after(line, bracket, division) == line.size
+    and are_contents_at(line, first_mark, contents, settings, :frame)
+    and after_contents(line, first_mark, contents) == line.size
 }
 
-// Whether `line` follows the grammar, with numbers in their ranges, no setting twice, and a profile
-// that holds the glass for every edge. Its sizes needn't add up.
+// Whether `line` follows the grammar, with numbers in their ranges, no setting twice, a profile
+// that holds the glass for every edge, a gap for its sashes and none inside another. Its sizes
+// needn't add up.
 pub spec fn says_a_window(line: [u8]) -> Bool {
   any window: Window {
     any settings: Settings { says(line, window, settings) }

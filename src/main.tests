@@ -78,7 +78,7 @@ test "nothing is left out of the line, wherever it comes from" with scenarios {
       for outcome in [run_command("'{line}'"), run_command("", input: line)] {
         expect (outcome.exit_code, outcome.stdout) == (1, "")
         expect outcome.stderr.lines()[0]
-          == `glasscut: column 52: expected a setting or "[", but found a line break`
+          == `glasscut: column 52: expected a setting, "[" or "{", but found a line break`
       }
     }
   })

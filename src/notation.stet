@@ -1,15 +1,15 @@
 // Parses one line of the notation. README.md has the grammar.
 import ./acceptance { bar_follows, goes_on, says_with, window_has_head }
-import ./geometry { Axis, Bar }
+import ./geometry { Axis, Bar, Holder }
 import ./grammar {
-  after_opening, blanks_end, is_bar_at, is_division_at, is_opening, is_section_at, is_sizing_at,
-  next_after, says, says_a_window, section_end,
+  after_contents, after_opening, are_contents_at, blanks_end, is_bar_at, is_division_at, is_opening,
+  is_section_at, is_sizing_at, next_after, says, says_a_window, section_end,
 }
 import ./problem { Problem, Span }
 import ./settings { Section, Settings, read_section, read_settings }
 import ./sizing { Sizing }
 import ./tokens { Number, Tokens }
-import ./window { Contents, Division, Opening, Outline, Window }
+import ./window { Contents, Division, Opening, Outline, Sash, Window }
 
 // This keeps the recursion, here and in all that walks a window, from running out of stack.
 const max_nesting = 1000
@@ -36,7 +36,7 @@ pub fn parse(line: Str) -> Window {
 
   settings = read_settings(edit tokens)
   proof says_with(line, settings)
-  division = parse_any_division(edit tokens, settings) catch TooDeep {} {
+  contents = parse_contents(edit tokens, settings, :frame) catch TooDeep {} {
     bracket = tokens.last_mark()
     fail Problem { span: bracket, message: too_deep }
   }
@@ -44,7 +44,7 @@ pub fn parse(line: Str) -> Window {
   _ = tokens.skip_blanks()
   if not tokens.is_at_end() {
     fail tokens.unexpected(
-      if division is none { `a setting or "["` } else { "the end of the line" }
+      if contents == Contents {} { `a setting, "[" or "{"` } else { "the end of the line" }
     )
   }
 
@@ -61,36 +61,77 @@ pub fn parse(line: Str) -> Window {
       after: settings.side(:sill, size_span),
       span: height.span,
     },
-    contents: Contents { division },
+    contents,
   }
 }
 
-fn parse_any_division(edit tokens: Tokens, settings: Settings) -> Division? {
+// Parses the sash or the division that may follow the settings, or an opening's size.
+fn parse_contents(edit tokens: Tokens, settings: Settings, holder: Holder) -> Contents {
   spec line = old tokens.line()
   proved require settings.is_in(tokens.line())
   claim tokens.line() == line
   claim if fails Problem(problem) { problem.span.is_in(line) }
   claim if fails TooDeep {} { appears_at(line, "[", tokens.at() - 1) }
   claim if succeeds {
-    is_division_at(line, blanks_end(line, old tokens.at()), result, settings)
+    are_contents_at(line, blanks_end(line, old tokens.at()), result, settings, holder)
+      and blanks_end(line, tokens.at()) == after_contents(line, old tokens.at(), result)
+      and tokens.at() >= old tokens.at()
+  }
+
+  claim every written: Contents {
+    if are_contents_at(line, blanks_end(line, old tokens.at()), written, settings, holder) {
+      (fails TooDeep {})
+        or (succeeds
+          and blanks_end(line, tokens.at()) == after_contents(line, old tokens.at(), written))
+    }
+  }
+
+  if not tokens.eat_token("\{") {
+    return Contents { division: parse_any_division(edit tokens, settings, holder) }
+  }
+
+  brace = tokens.last_mark()
+  if holder is :sash { fail inside_another_sash(brace) }
+  sash = settings.sash(brace)
+  if tokens.eat_token("\{") { fail inside_another_sash(tokens.last_mark()) }
+  division = parse_any_division(edit tokens, settings, :sash)
+  if not tokens.eat_token("}") {
+    fail tokens.unexpected(if division is none { `"[" or "}"` } else { `"}"` })
+  }
+
+  Contents { sash: Sash { ..sash, span: tokens.span_since(brace.start) }, division }
+}
+
+fn inside_another_sash(brace: Span) -> Problem {
+  Problem { span: brace, message: "a sash can't be inside another sash" }
+}
+
+fn parse_any_division(edit tokens: Tokens, settings: Settings, holder: Holder) -> Division? {
+  spec line = old tokens.line()
+  proved require settings.is_in(tokens.line())
+  claim tokens.line() == line
+  claim if fails Problem(problem) { problem.span.is_in(line) }
+  claim if fails TooDeep {} { appears_at(line, "[", tokens.at() - 1) }
+  claim if succeeds {
+    is_division_at(line, blanks_end(line, old tokens.at()), result, settings, holder)
       and blanks_end(line, tokens.at()) == next_after(line, old tokens.at(), result)
       and tokens.at() >= old tokens.at()
   }
 
   // Whatever the grammar can read here is accepted, and ends at the same place.
   claim every written: Division? {
-    if is_division_at(line, blanks_end(line, old tokens.at()), written, settings) {
+    if is_division_at(line, blanks_end(line, old tokens.at()), written, settings, holder) {
       (fails TooDeep {})
         or (succeeds
           and blanks_end(line, tokens.at()) == next_after(line, old tokens.at(), written))
     }
   }
 
-  if tokens.eat_token("[") { parse_division(edit tokens, settings) } else { none }
+  if tokens.eat_token("[") { parse_division(edit tokens, settings, holder) } else { none }
 }
 
 // Parses what follows a "[".
-fn parse_division(edit tokens: Tokens, settings: Settings) -> Division {
+fn parse_division(edit tokens: Tokens, settings: Settings, holder: Holder) -> Division {
   max_depth max_nesting
   spec line = old tokens.line()
   proved require appears_at(tokens.line(), "[", tokens.at() - 1), settings.is_in(tokens.line())
@@ -98,17 +139,18 @@ fn parse_division(edit tokens: Tokens, settings: Settings) -> Division {
   claim if fails Problem(problem) { problem.span.is_in(line) }
   claim if fails TooDeep {} { appears_at(line, "[", tokens.at() - 1) }
   claim if succeeds {
-    is_division_at(line, old tokens.at() - 1, result, settings) and tokens.at() == result.span.end
+    is_division_at(line, old tokens.at() - 1, result, settings, holder)
+      and tokens.at() == result.span.end
   }
 
   claim every written: Division {
-    if is_division_at(line, old tokens.at() - 1, written, settings) {
+    if is_division_at(line, old tokens.at() - 1, written, settings, holder) {
       (fails TooDeep {}) or (succeeds and tokens.at() == written.span.end)
     }
   }
 
   start = tokens.last_mark().start
-  var openings: List<Opening> = [parse_opening(edit tokens, settings)]
+  var openings: List<Opening> = [parse_opening(edit tokens, settings, holder)]
   var bars = List<Bar>()
   var axis: Axis? = none
   while not tokens.eat_token("]") {
@@ -117,7 +159,7 @@ fn parse_division(edit tokens: Tokens, settings: Settings) -> Division {
       and (axis is none) == (bars.size == 0)
       and tokens.at() > start
     invariant blanks_end(line, tokens.at()) == after_opening(line, openings[bars.size])
-    invariant every opening in openings { is_opening(line, opening, settings) }
+    invariant every opening in openings { is_opening(line, opening, settings, holder) }
     invariant if axis is some(along) {
       every i, bar in bars {
         is_bar_at(
@@ -127,12 +169,13 @@ fn parse_division(edit tokens: Tokens, settings: Settings) -> Division {
           along,
           bar,
           settings,
+          holder,
         )
       }
     }
 
     invariant every written: Division {
-      if is_division_at(line, start, written, settings) {
+      if is_division_at(line, start, written, settings, holder) {
         bars.size <= written.bars.size
           and blanks_end(line, tokens.at()) == after_opening(line, written.openings[bars.size])
           and (axis is none or axis == written.axis)
@@ -140,23 +183,25 @@ fn parse_division(edit tokens: Tokens, settings: Settings) -> Division {
     }
 
     prove every written: Division {
-      if is_division_at(line, start, written, settings) {
-        bars.size < written.bars.size and goes_on(line, written, settings, bars.size)
+      if is_division_at(line, start, written, settings, holder) {
+        bars.size < written.bars.size and goes_on(line, written, settings, holder, bars.size)
       }
     } by {
       prove bars.size < written.bars.size
     }
 
-    (bar_axis, bar) = parse_bar(edit tokens, settings, axis)
+    (bar_axis, bar) = parse_bar(edit tokens, settings, holder, axis)
     axis = bar_axis
     bars.push(bar)
-    openings.push(parse_opening(edit tokens, settings))
+    openings.push(parse_opening(edit tokens, settings, holder))
   }
 
   prove every written: Division {
-    if is_division_at(line, start, written, settings) { bars.size == written.bars.size }
+    if is_division_at(line, start, written, settings, holder) { bars.size == written.bars.size }
   } by {
-    if bars.size < written.bars.size { bar_follows(line, start, written, settings, bars.size) }
+    if bars.size < written.bars.size {
+      bar_follows(line, start, written, settings, holder, bars.size)
+    }
   }
 
   span = tokens.span_since(start)
@@ -172,7 +217,12 @@ fn parse_division(edit tokens: Tokens, settings: Settings) -> Division {
 }
 
 // `required` is the axis of the division's earlier bars, if it has any.
-fn parse_bar(edit tokens: Tokens, settings: Settings, required: Axis?) -> (Axis, Bar) {
+fn parse_bar(
+  edit tokens: Tokens,
+  settings: Settings,
+  holder: Holder,
+  required: Axis?,
+) -> (Axis, Bar) {
   spec line = old tokens.line()
   proved require settings.is_in(tokens.line())
   claim tokens.line() == line
@@ -185,6 +235,7 @@ fn parse_bar(edit tokens: Tokens, settings: Settings, required: Axis?) -> (Axis,
       result.0,
       result.1,
       settings,
+      holder,
     ) and tokens.at() >= old tokens.at()
   }
 
@@ -192,8 +243,15 @@ fn parse_bar(edit tokens: Tokens, settings: Settings, required: Axis?) -> (Axis,
   claim every along: Axis {
     every written: Bar {
       every next: Size {
-        if is_bar_at(line, blanks_end(line, old tokens.at()), next, along, written, settings)
-            and (required is none or required == along) {
+        if is_bar_at(
+          line,
+          blanks_end(line, old tokens.at()),
+          next,
+          along,
+          written,
+          settings,
+          holder,
+        ) and (required is none or required == along) {
           succeeds and result.0 == along and blanks_end(line, tokens.at()) == next
         }
       }
@@ -213,11 +271,11 @@ fn parse_bar(edit tokens: Tokens, settings: Settings, required: Axis?) -> (Axis,
   if required is some(earlier) and earlier != axis {
     fail Problem {
       span,
-      message: "a {axis.bar(:frame)} can't share a division with a {earlier.bar(:frame)}: put one of them in brackets of its own",
+      message: "a {axis.bar(holder)} can't share a division with a {earlier.bar(holder)}: put one of them in brackets of its own",
     }
   }
 
-  (axis, settings.bar(axis, parse_own_section(edit tokens), span))
+  (axis, settings.bar(axis, holder, parse_own_section(edit tokens), span))
 }
 
 fn parse_own_section(edit tokens: Tokens) -> Section? {
@@ -251,21 +309,21 @@ fn parse_own_section(edit tokens: Tokens) -> Section? {
   section
 }
 
-fn parse_opening(edit tokens: Tokens, settings: Settings) -> Opening {
+fn parse_opening(edit tokens: Tokens, settings: Settings, holder: Holder) -> Opening {
   spec line = old tokens.line()
   proved require settings.is_in(tokens.line())
   claim tokens.line() == line
   claim if fails Problem(problem) { problem.span.is_in(line) }
   claim if fails TooDeep {} { appears_at(line, "[", tokens.at() - 1) }
   claim if succeeds {
-    is_opening(line, result, settings)
+    is_opening(line, result, settings, holder)
       and result.span.start == blanks_end(line, old tokens.at())
       and blanks_end(line, tokens.at()) == after_opening(line, result)
       and tokens.at() >= old tokens.at()
   }
 
   claim every written: Opening {
-    if is_opening(line, written, settings)
+    if is_opening(line, written, settings, holder)
         and written.span.start == blanks_end(line, old tokens.at())
         and not appears_at(line, ".", after_opening(line, written)) {
       (fails TooDeep {})
@@ -276,11 +334,7 @@ fn parse_opening(edit tokens: Tokens, settings: Settings) -> Opening {
   start = tokens.skip_blanks()
   sizing = parse_sizing(edit tokens)
   span = tokens.span_since(start)
-  Opening {
-    sizing,
-    span,
-    contents: Contents { division: parse_any_division(edit tokens, settings) },
-  }
+  Opening { sizing, span, contents: parse_contents(edit tokens, settings, holder) }
 }
 
 // No blank may come before a weight's "*". Otherwise "500 *", which lacks a bar, would be a share.

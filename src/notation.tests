@@ -49,7 +49,7 @@ test "a bad setting is refused" {
   )
   expect_refused("9x9 rebate=2 «rebate»=2", "rebate is set twice")
   expect_refused("9x9 frame «4»", `expected "=", but found "4"`)
-  expect_refused("9x9 frame=4«,»5 rebate=2", `expected a setting or "[", but found ","`)
+  expect_refused("9x9 frame=4«,»5 rebate=2", `expected a setting, "[" or "{", but found ","`)
 }
 
 test "with no sash, its settings are checked for their syntax alone" {
@@ -176,4 +176,81 @@ test "a bad profile is refused" {
     "{head} left=50c«12»",
     "the left side's clearance of 12 mm must be less than its rebate of 12 mm, or nothing holds the glass",
   )
+}
+
+const sashed: Text = "{head} sash=48r10 gap=2"
+
+test "braces put a sash wherever a division may stand" {
+  line = sashed + each(" \{}", "\{ \t} ")
+  contents = parse(line).contents
+  sash = contents.sash else panic("it has a sash")
+  expect line[sash.span.start..sash.span.end] == line[sashed.size..].trim()
+  expect (sash.member.numbers(), sash.bottom_rail.numbers(), sash.gap)
+    == ((48, 10, 3), (48, 10, 3), 2)
+  expect contents.division is none
+
+  outer = parse(sashed + ` bar=30 [* | 300{} | * { [* -- *] } ]`).contents.division
+    else panic("it's divided")
+  expect outer.openings.map(opening => opening.contents.sash is not none) == [false, true, true]
+  expect outer.openings.map(opening => opening.contents.division is not none)
+    == [false, false, true]
+}
+
+test "the bottom rail falls back on the sash, and then on the window" {
+  sash = parse(sashed + ` bottomrail=70 {}`).contents.sash else panic("it has a sash")
+  expect (sash.member.numbers(), sash.bottom_rail.numbers()) == ((48, 10, 3), (70, 10, 3))
+}
+
+test "bar is for the bars in a sash at any depth, and for no others" {
+  outer = parse(sashed + ` bar=22r8 [* {[* |(30c1) * [* -- *] | *]} | *]`).contents.division
+    else panic("it's divided")
+  inner = outer.openings[0].contents.division else panic("it's divided")
+  deeper = inner.openings[1].contents.division else panic("it's divided")
+  expect (outer.bars + inner.bars + deeper.bars).map(bar => bar.numbers())
+    == [(40, 12, 3), (30, 8, 1), (22, 8, 3), (22, 8, 3)]
+  expect_refused(
+    sashed + ` {[* «--» *]}`,
+    "the horizontal bar has no width: add the setting bar=MM",
+  )
+}
+
+test "a sash needs its settings" {
+  expect_refused(head + ` gap=2 [* | * «{»}]`, "the sash has no width: add the setting sash=MM")
+  expect_refused(
+    head + ` gap=2 bottomrail=70 «{»[* | *]}`,
+    "the sash has no width: add the setting sash=MM",
+  )
+  expect_refused(head + ` sash=48 [* «{»} | * {}]`, "the sash has no gap: add the setting gap=MM")
+  expect_refused(
+    sashed + ` bottomrail=«10» {}`,
+    "the bottom rail is 10 mm wide, and needs at least 11 mm for a rebate of 10 mm",
+  )
+}
+
+test "a sash can't hold another" {
+  marked = each(`{«{»}}`, `{ «{»[* | *]} }`, `{[* | * «{»}]}`, `[* {[* | * [* «{»} -- *]]} | *]`)
+  expect_refused("{sashed} bar=30 {marked}", "a sash can't be inside another sash")
+}
+
+test "a bad sash is refused" {
+  expect_refused(sashed + ` {«»`, `expected "[" or "}", but found the end of the line`)
+  expect_refused(sashed + ` {«*»}`, `expected "[" or "}", but found "*"`)
+  expect_refused(sashed + ` bar=30 [* | * {[* | *]«]»`, `expected "}", but found "]"`)
+  expect_refused(sashed + ` {} «[»* | *]`, `expected the end of the line, but found "["`)
+  expect_refused(sashed + ` [* | *] «{»}`, `expected the end of the line, but found "{"`)
+  expect_refused(
+    sashed + ` [* | «{»}]`,
+    `expected a size such as 500, or a share such as * or 2*, but found "{"`,
+  )
+  expect_refused(
+    sashed + ` bar=30 {[* | * «--» *]}`,
+    "a horizontal bar can't share a division with a vertical bar: put one of them in brackets of its own",
+  )
+}
+
+test "a sash isn't a level of nesting, and the divisions in it are" {
+  (opened, closed) = ("[1|*".repeat(500), "]".repeat(500))
+  start = "{sashed} bar=30 {opened}\{{opened}"
+  expect parse("{start}{closed}}{closed}") succeeds
+  expect_refused("{start}«[»1|*]{closed}}{closed}", "divisions can't be more than 1000 deep")
 }

@@ -1,12 +1,13 @@
 // The widths, rebates and clearances at the start of the line, and the profiles that they make.
 import ./acceptance { set_once, settings_go_on }
-import ./geometry { Axis, Bar, Profile }
+import ./geometry { Axis, Bar, Holder, Profile }
 import ./grammar {
   are_settings_at, blanks_end, has_setting, is_section_at, is_setting_at, next_setting, section_end,
   setting_starts, settings_end, word_at, word_end,
 }
 import ./problem { Problem, Span }
 import ./tokens { Number, Tokens }
+import ./window { Sash }
 
 // A profile as it's written, such as 60r15c4. What it leaves out comes from a wider setting.
 pub data Section { width: Number, rebate: Number?, clearance: Number? }
@@ -196,15 +197,29 @@ fn expect_equals_sign(edit tokens: Tokens) {
   _ = tokens.skip_blanks()
 }
 
-// The numbers that apply to one side of the frame or to one bar, and how many rebates it has.
+// The numbers that apply to one side of the frame or of a sash, or to one bar, and how many rebates
+// it has.
 pub spec data Applied { width: Number?, rebate: Number?, clearance: Number?, rebate_count: Int }
 
 pub spec fn Settings.for_side(self, side: Member) -> Applied {
   @applied(@sections.get(side), @sections.get(:frame), 1)
 }
 
-pub spec fn Settings.for_bar(self, axis: Axis, own: Section?) -> Applied {
+pub spec fn Settings.for_bar(self, axis: Axis, holder: Holder, own: Section?) -> Applied {
+  if holder is :sash { return @applied(own, @sections.get(:bar), 2) }
   @applied(own, @sections.get(if axis is :across { :mullion } else { :transom }), 2)
+}
+
+pub spec fn Settings.for_sash(self) -> Applied { @applied(none, @sections.get(:sash), 1) }
+
+pub spec fn Settings.for_bottom_rail(self) -> Applied {
+  @applied(@sections.get(:bottomrail), @sections.get(:sash), 1)
+}
+
+pub spec fn Settings.gives_sash(self, sash: Sash) -> Bool {
+  @for_sash().gives(sash.member)
+    and @for_bottom_rail().gives(sash.bottom_rail)
+    and @gap?.value == sash.gap
 }
 
 // An edge's own number comes first, then its kind's, and then the window's.
@@ -257,17 +272,35 @@ pub fn Settings.side(self, side: Member, needed_at: Span) -> Profile {
 }
 
 // `own` is the profile that's written after this one bar, if it has one.
-pub fn Settings.bar(self, axis: Axis, own: Section?, needed_at: Span) -> Bar {
-  spec applied = @for_bar(axis, own)
+pub fn Settings.bar(self, axis: Axis, holder: Holder, own: Section?, needed_at: Span) -> Bar {
+  spec applied = @for_bar(axis, holder, own)
   claim if applied.holds_glass() { succeeds and applied.gives(result) } else { fails }
   claim if fails problem { applied.marks_fault(problem.span, needed_at) }
 
-  @profile(own, bar_along(axis), axis.bar(:frame), needed_at)
+  @profile(own, bar_along(axis, holder), axis.bar(holder), needed_at)
 }
 
-table bar_along(axis: Axis) -> Member {
-  :across => :mullion
-  :down   => :transom
+table bar_along(axis: Axis, holder: Holder) -> Member {
+  :across | :frame => :mullion
+  :down   | :frame => :transom
+  _       | :sash  => :bar
+}
+
+// Returns the sash that's written at `span`, which is the spot to point to if a setting is missing.
+pub fn Settings.sash(self, span: Span) -> Sash {
+  claim succeeds
+    == (@for_sash().holds_glass() and @for_bottom_rail().holds_glass() and @gap is not none)
+  claim if succeeds { @gives_sash(result) and result.span == span }
+  claim if fails problem {
+    @for_sash().marks_fault(problem.span, span)
+      or @for_bottom_rail().marks_fault(problem.span, span)
+      or (@gap is none and problem.span == span)
+  }
+
+  member = @profile(none, :sash, "sash", span)
+  bottom_rail = @profile(@sections.get(:bottomrail), :sash, Member.bottomrail.noun, span)
+  gap = @gap else fail missing("gap", "sash", "gap", span)
+  Sash { member, bottom_rail, gap: gap.value, span }
 }
 
 // Each number comes from `own`, or else from the setting for `kind`, or else from the one for the
@@ -292,7 +325,7 @@ fn Settings.profile(self, own: Section?, kind: Member, name: Str, needed_at: Spa
     }
   }
 
-  (recessed, rebates) = if kind is :frame {
+  (recessed, rebates) = if kind is :frame | :sash {
     (Int(depth), "a rebate")
   } else {
     (2 * depth, "two rebates")

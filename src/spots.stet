@@ -1,10 +1,11 @@
 // Shows that whatever the layout may point to was read from the line.
-import ./grammar { is_division_at, is_opening, says }
+import ./geometry { Holder }
+import ./grammar { are_contents_at, blanks_end, says, settings_end }
 import ./layout { marks_fault, marks_impossible }
 import ./problem { Span }
 import ./settings { Settings }
 import ./space { Space, space_inside }
-import ./window { Contents, Division, Window }
+import ./window { Contents, Window }
 
 pub proof fn spots_are_in_line(line: [u8], window: Window) {
   require any settings: Settings { says(line, window, settings) }
@@ -19,31 +20,46 @@ pub proof fn spots_are_in_line(line: [u8], window: Window) {
       }
     }
   } by {
-    if window.contents.division is some(division)
-        and marks_fault(spot, space_inside(window), window.contents) {
-      fault_is_in_line(line, division, settings, spot, space_inside(window))
-    }
+    fault_is_in_line(
+      line,
+      settings_end(line, blanks_end(line, window.down.span.end)),
+      window.contents,
+      settings,
+      :frame,
+      spot,
+      space_inside(window),
+    )
   }
 }
 
 proof fn fault_is_in_line(
   line: [u8],
-  division: Division,
+  at: Int,
+  contents: Contents,
   settings: Settings,
+  around: Holder,
   spot: Span,
   space: Space,
 ) {
-  require is_division_at(line, division.span.start, division, settings),
-    marks_fault(spot, space, Contents { division })
-  claim spot.start < spot.end <= line.size
+  require are_contents_at(line, at, contents, settings, around)
+  claim if marks_fault(spot, space, contents) { spot.start < spot.end <= line.size }
 
-  prove every i, opening in division.openings {
-    if marks_fault(spot, space.part(division, i), opening.contents) {
-      spot.start < spot.end <= line.size
-    }
-  } by {
-    if opening.contents.division is some(inner) {
-      fault_is_in_line(line, inner, settings, spot, space.part(division, i))
+  spec glazed = space.glazed(contents)
+  if contents.division is some(division) {
+    prove every i, opening in division.openings {
+      if marks_fault(spot, glazed.part(division, i), opening.contents) {
+        spot.start < spot.end <= line.size
+      }
+    } by {
+      fault_is_in_line(
+        line,
+        blanks_end(line, opening.span.end),
+        opening.contents,
+        settings,
+        contents.holder(around),
+        spot,
+        glazed.part(division, i),
+      )
     }
   }
 }
