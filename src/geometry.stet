@@ -37,6 +37,8 @@ pub fn Extent.outside_start(self) -> Int { @start - @before.width }
 
 pub fn Extent.outside_end(self) -> Int { @end() + @after.width }
 
+pub fn Extent.outside_size(self) -> Int { @outside_end() - @outside_start() }
+
 // At each end the glass is held, and doesn't go past the back of the recess.
 pub fn Extent.glass_start(self) -> Int {
   claim @start - @before.rebate <= result < @start

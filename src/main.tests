@@ -129,3 +129,141 @@ test "an error shows the spot" with scenarios {
       == CommandResult { exit_code: 1, stderr }
   })
 }
+
+fn expect_printed(line: Str, stdout: Str) {
+  with_tool(() => {
+    expect run_command("'{line}'") == CommandResult { stdout }
+    expect run_command("", input: "{line}\n") == CommandResult { stdout }
+  })
+}
+
+test "a sash beside a fixed pane" with scenarios {
+  stdout = """
+    Cutting list (mm)
+    Pane  Cut width  Cut height  Visible width  Visible height  Left  Top
+    1           538        1098            520            1080    60   60
+    2           460        1020            444            1004   658   98
+
+    Sashes (mm)
+    Sash  Outside width  Outside height  Opening width  Opening height  Left  Top
+    2               540            1100            520            1080   620   60
+
+    Sums (mm, with the frame and bars in parentheses)
+    Outside  width   1200 =  (60) + 1080 + (60)
+    Outside  height  1200 =  (60) + 1080 + (60)
+    Inside   width   1080 =  520 + (40) + 520
+    Sash 2   width    540 =  (48) + 444 + (48)
+    Sash 2   height  1100 =  (48) + 1004 + (48)
+
+    """
+  expect_printed(
+    `1200x1200 frame=60 mullion=40 transom=40 rebate=12 clearance=3 sash=48r10c2 gap=2 [* | * {}]`,
+    stdout,
+  )
+}
+
+test "a divided sash that fills the frame" with scenarios {
+  stdout = """
+    Cutting list (mm)
+    Pane  Cut width  Cut height  Visible width  Visible height  Left  Top
+    1.1         209         276            194             261    95   95
+    1.2         209         275            194             261    95  378
+    1.3         209         278            194             261    95  661
+    2.1         209         276            194             261   311   95
+    2.2         209         275            194             261   311  378
+    2.3         209         278            194             261   311  661
+
+    Sashes (mm)
+    Sash  Outside width  Outside height  Opening width  Opening height  Left  Top
+    1               500             942            486             923    57   57
+
+    Sums (mm, with the frame and bars in parentheses)
+    Outside        width    600 =  (57) + 486 + (57)
+    Outside        height  1050 =  (57) + 923 + (70)
+    Sash 1         width    500 =  (45) + 410 + (45)
+    Sash 1         height   942 =  (45) + 827 + (70)
+    Inside sash 1  width    410 =  194 + (22) + 194
+    Opening 1      height   827 =  261 + (22) + 261 + (22) + 261
+    Opening 2      height   827 =  261 + (22) + 261 + (22) + 261
+
+    """
+  expect_printed(
+    `600x1050 frame=57 sill=70r15 sash=45 bottomrail=70r12 bar=22r8c1 rebate=10 clearance=2 gap=3 {[* [* -- * -- *] | * [* -- * -- *]]}`,
+    stdout,
+  )
+}
+
+test "sashes at two depths, among bars of their own" with scenarios {
+  stdout = """
+    Cutting list (mm)
+    Pane  Cut width  Cut height  Visible width  Visible height  Left  Top
+    1.1         443         215            427             200    98   98
+    1.2         443         772            427             757    98  328
+    2.1         670         223            654             207   645   98
+    2.2         748         758            727             740   610  400
+    3           382        1098            364            1080  1377   60
+
+    Sashes (mm)
+    Sash  Outside width  Outside height  Opening width  Opening height  Left  Top
+    1               523            1100            500            1080    60   60
+    2.1             750             320            727             300   610   60
+
+    Sums (mm, with the frame and bars in parentheses)
+    Outside        width   1801 =  (60) + 1681 + (60)
+    Outside        height  1200 =  (60) + 1080 + (60)
+    Inside         width   1681 =  500 + (50) + 727 + (40) + 364
+    Sash 1         width    523 =  (48) + 427 + (48)
+    Sash 1         height  1100 =  (48) + 987 + (65)
+    Inside sash 1  height   987 =  200 + (30) + 757
+    Opening 2      height  1080 =  300 + (40) + 740
+    Sash 2.1       width    750 =  (48) + 654 + (48)
+    Sash 2.1       height   320 =  (48) + 207 + (65)
+
+    """
+  expect_printed(
+    `1801x1200 frame=60 mullion=40 transom=40 rebate=12 clearance=3 sash=48r10c2 bottomrail=65 bar=24r8 gap=2 [500 { [200 --(30c1) *] } |(50r15) 2* [300{} -- *] | *]`,
+    stdout,
+  )
+}
+
+test "the smallest sash" with scenarios {
+  stdout = """
+    Cutting list (mm)
+    Pane  Cut width  Cut height  Visible width  Visible height  Left  Top
+    1            19          19              1               1    98   98
+
+    Sashes (mm)
+    Sash  Outside width  Outside height  Opening width  Opening height  Left  Top
+    1                97              97             77              77    60   60
+
+    Sums (mm, with the frame and bars in parentheses)
+    Outside  width   197 =  (60) + 77 + (60)
+    Outside  height  197 =  (60) + 77 + (60)
+    Sash 1   width    97 =  (48) + 1 + (48)
+    Sash 1   height   97 =  (48) + 1 + (48)
+
+    """
+  expect_printed(`197x197 frame=60 sash=48 rebate=12 clearance=3 gap=2 {}`, stdout)
+}
+
+test "a mistake in a sash gives no cutting list" with scenarios {
+  with_tool(() => {
+    head = "1200x1200 frame=60 mullion=40 transom=40 rebate=12 clearance=3 sash=48"
+    expect_refused(
+      head + ` gap=8 [* {} | * |(30r8) * {}]`,
+      "glasscut: column 98: the gap of 8 mm must be less than the rebate of 8 mm at this sash's left edge, or nothing holds the sash",
+    )
+    expect_refused(
+      head + ` gap=2 [* | 76 {}]`,
+      "glasscut: column 86: this sash's width is 96 mm, and its members take 96 mm: no opening is left",
+    )
+    expect_refused(
+      head + ` bar=30 gap=2 {[* | * {}]}`,
+      "glasscut: column 93: a sash can't be inside another sash",
+    )
+    expect_refused(
+      head + ` gap=2 [* | * {[* -- *]}]`,
+      "glasscut: column 89: the horizontal bar has no width: add the setting bar=MM",
+    )
+  })
+}

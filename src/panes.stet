@@ -1,4 +1,4 @@
-// Lists the panes of a layout, and shows that their glass fits together.
+// Lists the panes and the sashes of a layout, and shows that the glass fits together.
 import ./geometry { Cell, Extent }
 import ./layout { Divided, Layout, covers }
 import ./split { tiles }
@@ -6,11 +6,19 @@ import ./split { tiles }
 // `number` is the pane's place in each division, from the outermost in, as in "2.1".
 pub data Pane { number: Text, cell: Cell }
 
+// `number` is the opening's, and `inside` has the sash's members at its edges.
+pub data PlacedSash { number: Text, opening: Cell, inside: Cell }
+
 // Returns the number of the opening at `index` in `parent`, which is empty for the whole window.
 pub fn number_in(parent: Str, index: Size) -> Text {
   claim result == prefix_of(parent) + decimal(index + 1)
 
   if parent.is_empty() { "{index + 1}" } else { "{parent}.{index + 1}" }
+}
+
+// A pane or a sash that fills the whole window is number 1.
+pub fn shown_number(number: Str) -> Text {
+  if number.is_empty() { "1" } else { number }
 }
 
 // The openings that aren't divided, in the order that they're written.
@@ -62,9 +70,8 @@ pub fn list_panes(layout: Layout, number: Str = "") -> List<Pane> {
     every i in 0..j { is_clear_of(result[i].cell, result[j].cell) }
   }
 
-  divided = layout.divided else return [
-    Pane { number: if number.is_empty() { "1" } else { number }, cell: layout.glazed() },
-  ]
+  divided =
+    layout.divided else return [Pane { number: shown_number(number), cell: layout.glazed() }]
 
   spec axis = divided.axis
   spec parts = divided.parts
@@ -90,6 +97,18 @@ pub fn list_panes(layout: Layout, number: Str = "") -> List<Pane> {
   }
 
   panes
+}
+
+// In the order that they're written. A sash holds no other.
+pub fn list_sashes(layout: Layout, number: Str = "") -> List<PlacedSash> {
+  if layout.sash is some(inside) {
+    return [PlacedSash { number: shown_number(number), opening: layout.cell, inside }]
+  }
+
+  divided = layout.divided else return []
+  var sashes = List<PlacedSash>()
+  for at, part in divided.parts { sashes.append(list_sashes(part, number_in(number, at))) }
+  sashes
 }
 
 // Whether `number` is `parent` itself, or that of an opening inside it.

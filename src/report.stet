@@ -1,11 +1,12 @@
-// Writes the cutting list, and the sums that account for every millimeter.
+// Writes the cutting list, the sashes, and the sums that account for every millimeter.
 import unicode
-import ./geometry { Axis, Extent }
+import ./geometry { Axis, Cell, Extent }
 import ./layout { Layout }
-import ./panes { Pane, list_panes, number_in, prefix_of }
+import ./panes { Pane, PlacedSash, list_panes, list_sashes, number_in, prefix_of, shown_number }
 
 const list_title = "Cutting list (mm)\n"
 const list_columns: [unicode.Align; 7] = [:left, :right, :right, :right, :right, :right, :right]
+const sashes_title = "Sashes (mm)\n"
 const sums_title = "Sums (mm, with the frame and bars in parentheses)\n"
 const sums_columns: [unicode.Align; 4] = [:left, :left, :right, :left]
 
@@ -18,14 +19,16 @@ pub fn report(layout: Layout) -> Text {
           == list_title
             + unicode.format_table(panes, list_columns)
             + "\n"
+            + sash_table(list_sashes(layout))
             + sums_title
             + unicode.format_table(sums, sums_columns)
     }
   }
 
   cutting_list = unicode.format_table(pane_rows(list_panes(layout)), list_columns)
+  sashes = sash_table(list_sashes(layout))
   sums = unicode.format_table(sum_rows(layout), sums_columns)
-  "{list_title}{cutting_list}\n{sums_title}{sums}"
+  "{list_title}{cutting_list}\n{sashes}{sums_title}{sums}"
 }
 
 // Whether `rows` are the headings, and then one for each pane, in order.
@@ -77,22 +80,91 @@ fn pane_rows(panes: [Pane]) -> List<List<Text>> {
   rows
 }
 
+// Returns the table and a blank line, or nothing if there are no sashes.
+fn sash_table(sashes: [PlacedSash]) -> Text {
+  claim if sashes.size == 0 {
+    result == ""
+  } else {
+    any rows: List<List<Text>> {
+      lists_sashes(rows, sashes)
+        and result == sashes_title + unicode.format_table(rows, list_columns) + "\n"
+    }
+  }
+
+  if sashes.is_empty() { return "" }
+  "{sashes_title}{unicode.format_table(sash_rows(sashes), list_columns)}\n"
+}
+
+spec fn lists_sashes(rows: [List<Text>], sashes: [PlacedSash]) -> Bool {
+  rows.size == 1 + sashes.size
+    and every i, sash in sashes { is_sash_row(rows[1 + i], rows[0], sash) }
+}
+
+spec fn with_members(inside: Extent) -> Int {
+  inside.before.width + inside.size + inside.after.width
+}
+
+spec fn is_sash_row(row: [Text], headings: [Text], sash: PlacedSash) -> Bool {
+  (across, down) = (sash.opening.across, sash.opening.down)
+  row.size == headings.size
+    and row.size == 7
+    and (headings[0] == "Sash" and row[0] == sash.number)
+    and (headings[1] == "Outside width" and row[1] == "{with_members(sash.inside.across)}")
+    and (headings[2] == "Outside height" and row[2] == "{with_members(sash.inside.down)}")
+    and (headings[3] == "Opening width" and row[3] == "{across.size}")
+    and (headings[4] == "Opening height" and row[4] == "{down.size}")
+    and (headings[5] == "Left" and row[5] == "{across.start}")
+    and (headings[6] == "Top" and row[6] == "{down.start}")
+}
+
+fn sash_rows(sashes: [PlacedSash]) -> List<List<Text>> {
+  claim lists_sashes(result, sashes)
+
+  var rows: List<List<Text>> = [
+    ["Sash", "Outside width", "Outside height", "Opening width", "Opening height", "Left", "Top"],
+  ]
+  for sash in sashes {
+    (across, down) = (sash.opening.across, sash.opening.down)
+    sizes: [Int; 6] = [
+      sash.inside.across.outside_size(),
+      sash.inside.down.outside_size(),
+      across.size,
+      down.size,
+      across.start,
+      down.start,
+    ]
+    rows.push([sash.number] + sizes.map(size => "{size}"))
+  }
+
+  rows
+}
+
 fn sum_rows(layout: Layout) -> List<List<Text>> {
   claim result == sums_for(layout)
 
   var rows = List<List<Text>>()
-  for axis in Axis.all {
-    inside = layout.cell.along(axis)
-    terms = "({inside.before.width}) + {inside.size} + ({inside.after.width})"
-    rows.push(["Outside", axis.dimension, "{inside.end() + inside.after.width} =", terms])
-  }
-
-  add_divisions(edit rows, layout, "")
+  add_surround(edit rows, "Outside", layout.cell)
+  add_sums(edit rows, layout, "")
   rows
 }
 
-fn add_divisions(edit rows: List<List<Text>>, layout: Layout, number: Str) {
-  claim rows == old rows + division_sums(layout, number)
+// Adds the two sums for the frame or the sash that's around `cell`.
+fn add_surround(edit rows: List<List<Text>>, name: Str, cell: Cell) {
+  claim rows == old rows + surround_sums(name, cell)
+
+  for axis in Axis.all {
+    inside = cell.along(axis)
+    terms = "({inside.before.width}) + {inside.size} + ({inside.after.width})"
+    rows.push([name, axis.dimension, "{inside.outside_size()} =", terms])
+  }
+}
+
+fn add_sums(edit rows: List<List<Text>>, layout: Layout, number: Str) {
+  claim rows == old rows + opening_sums(layout, number)
+
+  if layout.sash is some(inside) {
+    add_surround(edit rows, "Sash {shown_number(number)}", inside)
+  }
 
   divided = layout.divided else return
   extents = divided.extents()
@@ -104,48 +176,71 @@ fn add_divisions(edit rows: List<List<Text>>, layout: Layout, number: Str) {
     terms.add("{extent.size}")
   }
 
-  name = if number.is_empty() { "Inside" } else { "Opening {number}" }
-  rows.push([name, divided.axis.dimension, "{layout.cell.along(divided.axis).size} =", terms])
+  name = if layout.sash is not none {
+    "Inside sash {shown_number(number)}"
+  } else if number.is_empty() {
+    "Inside"
+  } else {
+    "Opening {number}"
+  }
+
+  rows.push([name, divided.axis.dimension, "{layout.glazed().along(divided.axis).size} =", terms])
   spec so_far = rows
   for at, part in divided.parts {
     invariant rows == so_far + sums_inside(divided.parts, number, at)
 
-    add_divisions(edit rows, part, number_in(number, at))
+    add_sums(edit rows, part, number_in(number, at))
   }
 }
 
-// The frame's two sums, and then one for each division.
+// The frame's two sums, and then two for each sash and one for each division.
 spec fn sums_for(layout: Layout) -> [[[u8]]] {
-  [frame_sum(layout.cell.across, "width"), frame_sum(layout.cell.down, "height")]
-    + division_sums(layout, [])
+  surround_sums("Outside", layout.cell) + opening_sums(layout, [])
 }
 
-spec fn frame_sum(inside: Extent, dimension: [u8]) -> [[u8]] {
-  (before, after) = (inside.before.width, inside.after.width)
+spec fn surround_sums(name: [u8], inside: Cell) -> [[[u8]]] {
+  [surround_sum(name, inside.across, "width"), surround_sum(name, inside.down, "height")]
+}
+
+spec fn surround_sum(name: [u8], inside: Extent, dimension: [u8]) -> [[u8]] {
   [
-    "Outside",
+    name,
     dimension,
-    "{inside.start + inside.size + after} =",
-    "({before}) + {inside.size} + ({after})",
+    "{with_members(inside)} =",
+    "({inside.before.width}) + {inside.size} + ({inside.after.width})",
   ]
 }
 
-spec fn division_sums(layout: Layout, number: [u8]) -> [[[u8]]] {
-  divided = layout.divided else return []
-  name: [u8] = if number.size == 0 { "Inside" } else { "Opening ".bytes + number }
-  row: [[u8]] = match divided.axis {
-    :across => [name, "width", "{layout.cell.across.size} =", terms_for(divided.extents())]
-    :down => [name, "height", "{layout.cell.down.size} =", terms_for(divided.extents())]
+spec fn opening_sums(layout: Layout, number: [u8]) -> [[[u8]]] {
+  sash_number: [u8] = if number.size == 0 { "1" } else { number }
+  sash_sums: [[[u8]]] = if layout.sash is some(inside) {
+    surround_sums("Sash ".bytes + sash_number, inside)
+  } else {
+    []
   }
 
-  [row] + sums_inside(divided.parts, number, divided.parts.size)
+  divided = layout.divided else return sash_sums
+  name: [u8] = if layout.sash is not none {
+    "Inside sash ".bytes + sash_number
+  } else if number.size == 0 {
+    "Inside"
+  } else {
+    "Opening ".bytes + number
+  }
+
+  row: [[u8]] = match divided.axis {
+    :across => [name, "width", "{layout.glazed().across.size} =", terms_for(divided.extents())]
+    :down => [name, "height", "{layout.glazed().down.size} =", terms_for(divided.extents())]
+  }
+
+  sash_sums + [row] + sums_inside(divided.parts, number, divided.parts.size)
 }
 
 // The sums for the first `count` of `parts`.
 spec fn sums_inside(parts: [Layout], number: [u8], count: Int) -> [[[u8]]] {
   if count <= 0 or count > parts.size { return [] }
   sums_inside(parts, number, count - 1)
-    + division_sums(parts[count - 1], prefix_of(number) + decimal(count))
+    + opening_sums(parts[count - 1], prefix_of(number) + decimal(count))
 }
 
 // Each opening's size, with the width of the bar between each two.
