@@ -59,7 +59,12 @@ fn Reader.opening(edit self, starts: [Int]) -> List<Int> {
   here = @blanks(starts)
   numbers = @number(here)
   sizes = numbers + @text(here + numbers, "*")
-  sizes + @division(sizes)
+  sizes + @division(sizes) + @sash(sizes)
+}
+
+fn Reader.sash(edit self, starts: [Int]) -> List<Int> {
+  opened = @token(starts, "\{")
+  @token(opened + @division(opened), "}")
 }
 
 fn Reader.division(edit self, starts: [Int]) -> List<Int> {
@@ -81,7 +86,7 @@ fn Reader.division(edit self, starts: [Int]) -> List<Int> {
 
 fn Reader.is_window(edit self) -> Bool {
   head = @settings(@number(@blanks(@token(@number(@blanks([0])), "x"))))
-  @blanks(head + @division(head)).has(@line.size)
+  @blanks(head + @division(head) + @sash(head)).has(@line.size)
 }
 
 // What's said of a line that follows the grammar, and still can't be made.
@@ -92,6 +97,7 @@ const other_refusals: List<Text> = [
   "add the setting",
   "nothing holds the glass",
   "mm wide",
+  "inside another sash",
 ]
 
 fn expect_the_grammar(line: Str) {
@@ -113,6 +119,8 @@ const samples: List<Text> = [
   "90x60 frame=9 rebate=2 clearance=1",
   "90 x 60 left=9r3c1 frame = 8r2 right=7c0 clearance = 1",
   "90x60 frame=9r2c1 mullion=9r2c1 [5 | 2* [*--( 7r2c1 )3] |(8) *] ",
+  `9x9 frame=9r2c1 sash=8r2c1 gap = 1 bar=7r2c1 [5{} |(9r2c1) * { [*--3 [*|*]] } ]`,
+  `9x9 frame=9r2c1 sash=8r2c1bottomrail=9gap=0 {[* |(7r2c1) *]} `,
 ]
 
 test "the parser accepts what the grammar does, and else points to where they part" {
@@ -122,8 +130,30 @@ test "the parser accepts what the grammar does, and else points to where they pa
     (before, after) = (line[..at], line[at..])
     expect_the_grammar(before)
     for slip in [
-      "", " ", "\t", "\n", "0", "7", ".", "x", "r", "c", "e", "=", "[", "]", "(", ")", "|", "-",
-      "--", "*", "é",
+      "",
+      " ",
+      "\t",
+      "\n",
+      "0",
+      "7",
+      ".",
+      "x",
+      "r",
+      "c",
+      "e",
+      "=",
+      "[",
+      "]",
+      "(",
+      ")",
+      "|",
+      "-",
+      "--",
+      "*",
+      "é",
+      "\{",
+      "}",
+      "\{}",
     ] {
       expect_the_grammar("{before}{slip}{after}")
       if at < line.size { expect_the_grammar("{before}{slip}{after[1..]}") }

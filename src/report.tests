@@ -6,24 +6,35 @@ import ./layout { lay_out }
 import ./notation { parse }
 import ./problem { Problem, Span }
 
-// Each array has one item for the width and one for the height. A lap is how far the glass reaches
-// past an edge.
-data Area { start: [Int; 2], size: [Int; 2], lap_before: [Int; 2], lap_after: [Int; 2] }
+// Each array has one item for the width and one for the height. `before` is the timber at the left
+// and at the top.
+data Area {
+  start: [Int; 2],
+  size: [Int; 2],
+  before: [Timber; 2],
+  after: [Timber; 2],
+  is_in_sash: Bool = false,
+}
 
 // `text` is the timber's own profile, and is empty if it has none.
 data Timber { text: Text, width: Int, rebate: Int, clearance: Int }
 
+// How far the glass reaches past this edge.
 fn Timber.lap(self) -> Int { @rebate - @clearance }
 
 const dimensions = ["width", "height"]
 
 type Model {
   rng: random.Rng,
+  has_sashes: Bool,
   line: Text = "",
   panes: List<Text> = [],
+  sashes: List<Text> = [],
   sums: List<Text> = [],
-  bar_kinds: List<Timber> = [],  // the mullion and the transom
-  spot: Span? = none,            // where the first impossible size is written
+  bar_kinds: List<Timber> = [],  // the mullion, the transom and a sash's bar
+  members: List<Timber> = [],    // a sash's top and sides, and its bottom rail
+  gap: Int = 0,
+  spot: Span? = none,  // where the first impossible size is written
 }
 
 // Any width from here has room for any rebates, and any rebate for any clearance.
@@ -54,6 +65,24 @@ fn Model.timber(edit self, kind: Timber) -> Timber {
   if @rng.below(2) == 0 { @own_timber(kind) } else { Timber { ..kind, text: "" } }
 }
 
+// Some members are so slim that the opening's rebate may hide them.
+fn Model.member(edit self, wider: Timber) -> Timber {
+  timber = @own_timber(wider)
+  if @rng.below(6) > 0 { return timber }
+  width = timber.rebate + 1
+  Timber { ..timber, width, text: "{width}{timber.text[2..]}" }
+}
+
+fn Model.sash_settings(edit self, whole: Timber) -> List<(Text, Text)> {
+  if not @has_sashes { return [] }
+  (sash, bar) = (@member(whole), @own_timber(whole))
+  bottom_rail = if @rng.below(2) == 0 { @member(sash) } else { Timber { ..sash, text: "" } }
+  @bar_kinds.push(bar)
+  @members = [sash, bottom_rail]
+  @gap = @rng.below(6)
+  [("sash", sash.text), ("bottomrail", bottom_rail.text), ("bar", bar.text), ("gap", "{@gap}")]
+}
+
 // Adds `token` to the line after some blanks or none, and returns where it is.
 fn Model.write(edit self, token: Str) -> Span {
   @line.add(["", "", " ", " \t"][@rng.below(4)])
@@ -77,48 +106,96 @@ fn Model.window(edit self) {
   @bar_kinds = [mullion, transom]
 
   (width_span, _, height_span) = (@write("{width}"), @write("x"), @write("{height}"))
-  @write_settings([
-    ("rebate", "{whole.rebate}"),
-    ("clearance", "{whole.clearance}"),
-    ("frame", frame.text),
-    ("mullion", mullion.text),
-    ("transom", transom.text),
-    ("left", left.text),
-    ("right", right.text),
-    ("head", head.text),
-    ("sill", sill.text),
-  ])
+  for_sashes = @sash_settings(whole)
+  @write_settings(
+    for_sashes + [
+      ("rebate", "{whole.rebate}"),
+      ("clearance", "{whole.clearance}"),
+      ("frame", frame.text),
+      ("mullion", mullion.text),
+      ("transom", transom.text),
+      ("left", left.text),
+      ("right", right.text),
+      ("head", head.text),
+      ("sill", sill.text),
+    ]
+  )
 
   size = [width - left.width - right.width, height - head.width - sill.width]
   if size[0] < 1 { @spot = width_span } else if size[1] < 1 { @spot = height_span }
   @sums.push("Outside width {width} = ({left.width}) + {size[0]} + ({right.width})")
   @sums.push("Outside height {height} = ({head.width}) + {size[1]} + ({sill.width})")
   @opening(
-    Area {
-      start: [left.width, head.width],
-      size,
-      lap_before: [left.lap(), head.lap()],
-      lap_after: [right.lap(), sill.lap()],
-    },
+    Area { start: [left.width, head.width], size, before: [left, head], after: [right, sill] },
     [],
   )
 }
 
-fn Model.opening(edit self, area: Area, path: [Text]) {
-  if @rng.below(5) > path.size { return @divide(area, path) }
+fn number_of(path: [Text]) -> Text {
+  if path.is_empty() { "1" } else { path.join(".") }
+}
 
-  number = if path.is_empty() { "1" } else { path.join(".") }
-  cut = [0, 1].map(axis => area.size[axis] + area.lap_before[axis] + area.lap_after[axis])
+fn Model.opening(edit self, area: Area, path: [Text]) {
+  if @has_sashes and not area.is_in_sash and @rng.below(4) == 0 { return @sash(area, path) }
+  @glaze(area, path, if path.is_empty() { "Inside" } else { "Opening {number_of(path)}" })
+}
+
+fn Model.sash(edit self, area: Area, path: [Text]) {
+  (number, member) = (number_of(path), @members[0])
+  var inside = Area {
+    ..area,
+    before: [member, member],
+    after: [member, @members[1]],
+    is_in_sash: true,
+  }
+
+  var outside = [0, 0], fits = true
+  for axis in 0..2 {
+    (first, last) = (inside.before[axis].width, inside.after[axis].width)
+    laps = [area.before[axis].rebate - @gap, area.after[axis].rebate - @gap]
+    outside[axis] = area.size[axis] + laps.sum()
+    inside.size[axis] = outside[axis] - first - last
+    inside.start[axis] += first - laps[0]
+    if laps.any(lap => lap <= 0) or first <= laps[0] or last <= laps[1] or inside.size[axis] < 1 {
+      fits = false
+    }
+
+    @sums.push(
+      "Sash {number} {dimensions[axis]} {outside[axis]} = ({first}) + {inside.size[axis]} + ({last})"
+    )
+  }
+
+  @sashes.push(
+    "{number} {outside[0]} {outside[1]} {area.size[0]} {area.size[1]} {area.start[0]} {area.start[1]}"
+  )
+
+  // A sash's mistake comes before any inside it.
+  is_first = @spot is none
+  start = @write("\{").start
+  @glaze(inside, path, "Inside sash {number}")
+  end = @write("}").end
+  if is_first and not fits { @spot = Span { start, end } }
+}
+
+// Fills `area` with one pane, or with a division whose sum is called `name`.
+fn Model.glaze(edit self, area: Area, path: [Text], name: Str) {
+  if @rng.below(5) > path.size { return @divide(area, path, name) }
+
+  number = number_of(path)
+  cut = [0, 1].map(axis => area.size[axis] + area.before[axis].lap() + area.after[axis].lap())
   @panes.push(
     "{number} {cut[0]} {cut[1]} {area.size[0]} {area.size[1]} {area.start[0]} {area.start[1]}"
   )
 }
 
-fn Model.divide(edit self, area: Area, path: [Text]) {
+fn Model.divide(edit self, area: Area, path: [Text], name: Str) {
   (axis, count) = (@rng.below(2), 2 + @rng.below(3))
   var bars = List<Timber>(), sizes = List<Int>(), weights = List<Int>()
   for i in 0..count {
-    if i > 0 { bars.push(@timber(@bar_kinds[axis])) }
+    if i > 0 {
+      bars.push(@timber(@bar_kinds[if area.is_in_sash { 2 } else { axis }]))
+    }
+
     is_fixed = @rng.below(4) == 0
     sizes.push(if is_fixed { 1 + @rng.below(max(area.size[axis] / count, 1)) } else { 0 })
     weights.push(if is_fixed { 0 } else { 1 + @rng.below(4) })
@@ -141,7 +218,6 @@ fn Model.divide(edit self, area: Area, path: [Text]) {
 
   var terms = "{sizes[0]}"
   for i, bar in bars { terms.add(" + ({bar.width}) + {sizes[i + 1]}") }
-  name = if path.is_empty() { "Inside" } else { "Opening {path.join(".")}" }
   @sums.push("{name} {dimensions[axis]} {area.size[axis]} = {terms}")
 
   start = @write("[").start
@@ -158,8 +234,8 @@ fn Model.divide(edit self, area: Area, path: [Text]) {
     var part = area
     part.start[axis] += sizes[..i].sum() + bars[..i].sum(bar => bar.width)
     part.size[axis] = sizes[i]
-    if i > 0 { part.lap_before[axis] = bars[i - 1].lap() }
-    if i < count - 1 { part.lap_after[axis] = bars[i].lap() }
+    if i > 0 { part.before[axis] = bars[i - 1] }
+    if i < count - 1 { part.after[axis] = bars[i] }
     @opening(part, path + ["{i + 1}"])
   }
 
@@ -193,33 +269,69 @@ fn hand_out(rest: Int, weights: [Int], edit sizes: List<Int>) {
   }
 }
 
-fn made_up(seed: Int) -> Model {
-  var model = Model { rng: random.new(seed) }
+fn made_up(seed: Int, has_sashes: Bool) -> Model {
+  var model = Model { rng: random.new(seed), has_sashes }
   model.window()
   model
 }
 
 fn printed(line: Str) -> Text { report(lay_out(parse(line))) }
 
+fn squeezed(text: Str) -> List<Text> { text.lines().map(line => line.words().list().join(" ")) }
+
+// Which line of the report has the first sum.
+fn Model.sums_start(self) -> Int {
+  4 + @panes.size + if @sashes.is_empty() { 0 } else { 3 + @sashes.size }
+}
+
 test "the report matches a plain model" {
-  var nested = 0, refused = 0, starved = 0
+  has_sashes = each(false, true)
+  var nested = 0, refused = 0, starved = 0, misfits = 0, with_several = 0
   for seed in 0..1000 {
-    model = made_up(seed)
+    model = made_up(seed, has_sashes)
     if model.spot is some(spot) {
       expect printed(model.line) fails Problem { span, .. } and span == spot
       refused += 1
       if model.line[spot.end - 1] == '*' { starved += 1 }
+      if model.line[spot.start] == '{' { misfits += 1 }
       continue
     }
 
-    lines = printed(model.line).lines().map(line => line.words().list().join(" "))
+    lines = squeezed(printed(model.line))
     end = 2 + model.panes.size
     expect lines[2..end] == model.panes
-    expect lines[end + 2..] == model.sums
+    if not model.sashes.is_empty() {
+      expect lines[end + 3..model.sums_start() - 2] == model.sashes
+    }
+
+    expect lines[model.sums_start()..] == model.sums
+    if model.sashes.size > 1 { with_several += 1 }
     if model.sums.size > 4 { nested += 1 }
   }
 
   expect nested > 100 and refused > 100 and starved > 0
+  if has_sashes { expect misfits > 50 and with_several > 50 }
+}
+
+test "with its sashes taken out, a window has the same openings and the same fixed panes" {
+  for seed in 0..1000 {
+    model = made_up(seed, true)
+    if model.spot is not none or model.sashes.is_empty() { continue }
+
+    // Only the part of each piece that's after the sash's "}" is kept.
+    plain = model.line.split('{').map(piece => piece.cut('}').1 else piece).join("")
+    lines = squeezed(printed(model.line))
+    sashes = lines[5 + model.panes.size..model.sums_start() - 2].map(row => opening_in(row))
+    plain_panes = squeezed(printed(plain).cut_text("\n\n").0)
+    expect plain_panes[2..].count(row => sashes.has(opening_in(row))) == sashes.size
+    for row in plain_panes[2..] { expect sashes.has(opening_in(row)) or lines.has(row) }
+  }
+}
+
+// Returns the number, the visible size and the position that a row of either table gives.
+fn opening_in(row: Str) -> Text {
+  words = row.words().list()
+  "{words[0]} {words[3..].join(" ")}"
 }
 
 // Returns where each of the line's words ends.
@@ -229,23 +341,31 @@ fn word_ends(line: Str) -> List<Int> {
     .filter(end => line[end - 1] != ' ' and line.get(end) is none | some(' '))
 }
 
+// `lines` are a table's headings and its rows.
+fn expect_lined_up(lines: [Str]) {
+  heading_ends = [2, 4, 6, 8, 9, 10].map(word => word_ends(lines[0])[word])
+  for row in lines[1..] { expect word_ends(row)[1..] == heading_ends }
+}
+
 test "each figure ends under the end of its heading, and the sums line up" {
+  has_sashes = each(false, true)
   for seed in 0..300 {
-    model = made_up(seed)
+    model = made_up(seed, has_sashes)
     if model.spot is not none { continue }
 
     text = printed(model.line)
     lines = text.lines()
-    end = 2 + model.panes.size
-    heading_ends = [2, 4, 6, 8, 9, 10].map(word => word_ends(lines[1])[word])
-    for row in lines[2..end] { expect word_ends(row)[1..] == heading_ends }
-    for row in lines[end + 2..] { expect row.find('=') == lines[end + 2].find('=') }
+    (end, sums) = (2 + model.panes.size, lines[model.sums_start()..])
+    expect_lined_up(lines[1..end])
+    if not model.sashes.is_empty() { expect_lined_up(lines[end + 2..model.sums_start() - 2]) }
+    for row in sums { expect row.find('=') == sums[0].find('=') }
   }
 }
 
 test "the carets are under the spot of an impossible size" {
+  has_sashes = each(false, true)
   for seed in 0..1000 {
-    model = made_up(seed)
+    model = made_up(seed, has_sashes)
     spot = model.spot else continue
     _ = printed(model.line) catch problem {
       text = problem.describe(model.line)
@@ -261,8 +381,13 @@ test "the carets are under the spot of an impossible size" {
   }
 }
 
-test "a damaged line gives a report or points to a spot" (seed: u8, position: u16, new_byte: u8?) {
-  var bytes = made_up(seed).line.into_bytes()
+test "a damaged line gives a report or points to a spot" (
+  seed: u8,
+  has_sashes: Bool,
+  position: u16,
+  new_byte: u8?,
+) {
+  var bytes = made_up(seed, has_sashes).line.into_bytes()
   at = Int(position) % bytes.size
   if new_byte is some(byte) { bytes[at] = byte } else { bytes.truncate(at) }
   line = bytes.utf8_lossy()

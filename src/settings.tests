@@ -28,6 +28,11 @@ fn Writer.write(edit self, marks: [Str], given: Given) {
   }
 }
 
+fn Writer.mark(edit self, mark: Str) -> Span {
+  @line.add(mark)
+  Span { start: @line.size - mark.size, end: @line.size }
+}
+
 // Returns the spot of the edge's mistake and some of its words, if it has one.
 fn Writer.mistake(self, rebate_count: Int, needed_at: Span) -> (Span, Text)? {
   width = @numbers[0] else return (needed_at, "has no width")
@@ -52,18 +57,27 @@ fn expect_the_rules(edge: Str, whole: Given, kind: Given, own: Given) {
     if side != edge { writer.line.add(" {side}=9r2c1") }
   }
 
-  is_bar = edge == "mullion" or edge == "transom"
+  is_bar = edge == "mullion" or edge == "transom" or edge == "bar"
   var needed_at = Span { start: 0, end: 5 }
   writer.write(["", " rebate=", " clearance="], whole)
-  writer.write([if is_bar { " {edge}=" } else { " frame=" }, "r", "c"], kind)
   if is_bar {
-    writer.line.add(" [*")
-    start = writer.line.size
-    writer.line.add(if edge == "mullion" { "|" } else { "--" })
-    needed_at = Span { start, end: writer.line.size }
+    writer.write([" {edge}=", "r", "c"], kind)
+    writer.line.add(if edge == "bar" { ` sash=9r2c1 gap=1 {[*` } else { " [*" })
+    needed_at = writer.mark(if edge == "transom" { "--" } else { "|" })
     writer.write(["(", "r", "c"], own)
     writer.line.add(if own[0] is none { "*]" } else { ")*]" })
+    if edge == "bar" { writer.line.add("}") }
+  } else if edge == "bottomrail" {
+    // The sash's other members have only `kind`, and their mistake comes first.
+    writer.write([" sash=", "r", "c"], kind)
+    others = writer
+    writer.write([" bottomrail=", "r", "c"], own)
+    writer.line.add(" gap=1")
+    needed_at = writer.mark("\{")
+    writer.line.add("}")
+    if others.mistake(1, needed_at) is not none { writer.numbers = others.numbers }
   } else {
+    writer.write([" frame=", "r", "c"], kind)
     writer.write([" {edge}=", "r", "c"], own)
   }
 
@@ -77,7 +91,7 @@ fn expect_the_rules(edge: Str, whole: Given, kind: Given, own: Given) {
 }
 
 test "a profile is refused by the rules, at the number that's wrong" {
-  edge = each("left", "right", "head", "sill", "mullion", "transom")
+  edge = each("left", "right", "head", "sill", "mullion", "transom", "bar", "bottomrail")
   whole: Given = [none, each(none, some(2)), each(none, some(1), some(2))]
   profiles = every_profile()
   for kind in profiles {

@@ -1,5 +1,6 @@
 #!/bin/sh
-# Runs the built program, $PROGRAM, on the largest numbers, a very long line and the deepest nesting.
+# Runs the built program, $PROGRAM, on the largest numbers, a very long line and the deepest nesting,
+# without sashes and then with them.
 set -eu
 
 settings='999999999x999999999 frame=60 mullion=5 transom=5 rebate=2 clearance=1'
@@ -31,3 +32,20 @@ window '' '[1|*' ']' 200000 200000 | "$PROGRAM" > out 2> err || code=$?
 test "$code" = 1
 test ! -s out
 grep -q "can't be more than 1000 deep" err
+
+settings="$settings sash=4 bar=5 gap=1"
+
+# Each sash's inside is 6 mm narrower than its opening.
+window '[999999999*{}' '|777777777*{}' ']' 199999 1 | "$PROGRAM" > out
+found=$(awk '/^Sashes/ { table++ } /^[0-9]/ { n[table + 0]++; sum[table + 0] += $4 }
+  END { printf "%d %d %d %d", n[0], n[1], sum[1] - sum[0], sum[1] + 5 * (n[1] - 1) + 120 }' out)
+[ "$found" = "200000 200000 1200000 999999999" ] || { echo "wrong for 200000 sashes: $found"; exit 1; }
+
+{ window '{' '[1|*' ']' 1000 1000; echo '}'; } | "$PROGRAM" > out
+test "$(grep -c '^[0-9]' out)" = 1002
+
+code=0
+window '' '{' '}' 200000 200000 | "$PROGRAM" > out 2> err || code=$?
+test "$code" = 1
+test ! -s out
+grep -q "inside another sash" err
