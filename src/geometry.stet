@@ -32,6 +32,11 @@ pub data Extent { start: Length, size: Length, before: Profile, after: Profile }
 
 pub fn Extent.end(self) -> Int { @start + @size }
 
+// Where the backs of the rebates are.
+pub spec fn Extent.recess_start(self) -> Int { @start - @before.rebate }
+
+pub spec fn Extent.recess_end(self) -> Int { @start + @size + @after.rebate }
+
 // For the inside of the frame or of a sash, these give its outside.
 pub fn Extent.outside_start(self) -> Int { @start - @before.width }
 

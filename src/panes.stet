@@ -1,4 +1,5 @@
 // Lists the panes and the sashes of a layout, and shows that the glass fits together.
+import ./area { glass_of, recess_of }
 import ./geometry { Cell, Extent }
 import ./layout { Divided, Layout, covers }
 import ./split { tiles }
@@ -42,6 +43,11 @@ pub spec fn prefix_of(number: [u8]) -> [u8] {
   if number.size == 0 { [] } else { number + ['.'] }
 }
 
+pub spec fn has_sash(layout: Layout) -> Bool {
+  layout.sash is not none
+    or (layout.divided is some(divided) and any part in divided.parts { has_sash(part) })
+}
+
 pub spec fn is_between(inner: Extent, outer: Extent) -> Bool {
   outer.glass_start() <= inner.glass_start() and inner.glass_end() <= outer.glass_end()
 }
@@ -65,7 +71,10 @@ pub fn list_panes(layout: Layout, number: Str = "") -> List<Pane> {
   }
 
   claim every pane in result { is_under(pane.number, number) }
-  claim every pane in result { is_within(pane.cell, layout.cell) }
+  claim every pane in result { glass_of(pane.cell).is_in(recess_of(layout.cell)) }
+
+  // A sash's glass may reach further, if the gap is less than the clearance.
+  claim has_sash(layout) or every pane in result { is_within(pane.cell, layout.cell) }
   claim every j in 0..result.size {
     every i in 0..j { is_clear_of(result[i].cell, result[j].cell) }
   }
@@ -77,10 +86,10 @@ pub fn list_panes(layout: Layout, number: Str = "") -> List<Pane> {
   spec parts = divided.parts
   var panes = List<Pane>()
   for at, part in divided.parts {
-    // All the glass so far ends by the end of the previous part's, and so before this part's
-    // starts.
+    // All the glass so far ends by the end of the previous part's recess, and so before this
+    // part's starts.
     invariant every pane in panes {
-      at > 0 and pane.cell.along(axis).glass_end() <= parts[at - 1].cell.along(axis).glass_end()
+      at > 0 and pane.cell.along(axis).glass_end() <= parts[at - 1].cell.along(axis).recess_end()
     }
 
     invariant every pane in panes { place_in(pane.number, number) <= at }
@@ -133,19 +142,20 @@ proof fn place_reads_back(number: [u8], parent: [u8], place: Int) {
 proof fn part_fits(divided: Divided, whole: Cell, at: Int) {
   require covers(divided, whole), 0 <= at < divided.parts.size
   claim is_within(divided.parts[at].cell, whole)
+  claim recess_of(divided.parts[at].cell).is_in(recess_of(whole))
   claim if at > 0 {
-    divided.parts[at - 1].cell.along(divided.axis).glass_end()
-      < divided.parts[at].cell.along(divided.axis).glass_start()
+    divided.parts[at - 1].cell.along(divided.axis).recess_end()
+      < divided.parts[at].cell.along(divided.axis).recess_start()
   }
 
-  glass_rises(divided.extents(), whole.along(divided.axis), 0, at)
-  glass_rises(divided.extents(), whole.along(divided.axis), at, divided.parts.size - 1)
+  recesses_rise(divided.extents(), whole.along(divided.axis), 0, at)
+  recesses_rise(divided.extents(), whole.along(divided.axis), at, divided.parts.size - 1)
 }
 
-proof fn glass_rises(parts: [Extent], whole: Extent, i: Int, j: Int) {
+proof fn recesses_rise(parts: [Extent], whole: Extent, i: Int, j: Int) {
   require tiles(parts, whole), 0 <= i <= j < parts.size
-  claim i == j or parts[i].glass_end() < parts[j].glass_start()
+  claim i == j or parts[i].recess_end() < parts[j].recess_start()
   decreases j - i
 
-  if i < j { glass_rises(parts, whole, i, j - 1) }
+  if i < j { recesses_rise(parts, whole, i, j - 1) }
 }

@@ -26,8 +26,8 @@ pub spec fn laps_into(inside: Cell, opening: Cell) -> Bool {
 }
 
 spec fn laps_along(inside: Extent, opening: Extent) -> Bool {
-  opening.start - opening.before.rebate <= inside.outside_start() < opening.start < inside.start
-    and inside.end() < opening.end() < inside.outside_end() <= opening.end() + opening.after.rebate
+  opening.recess_start() <= inside.outside_start() < opening.start < inside.start
+    and inside.end() < opening.end() < inside.outside_end() <= opening.recess_end()
 }
 
 // Returns the sash's inside, which has its members at the edges.
