@@ -1,9 +1,9 @@
 // Facts about the grammar that show that the parser accepts every line which says a window.
 import ./geometry { Holder }
 import ./grammar {
-  after_opening, are_contents_at, are_settings_at, blanks_end, digits_end, has_setting,
-  has_whole_number, is_bar_at, is_division_at, is_opening, is_setting_at, next_setting, says,
-  says_a_window, setting_starts, settings_end, word_at,
+  after_contents, after_opening, are_contents_at, are_settings_at, blanks_end, digits_end,
+  has_setting, has_whole_number, is_bar_at, is_division_at, is_opening, is_setting_at, next_setting,
+  says, says_a_window, setting_starts, settings_end, word_at,
 }
 import ./settings { Member, Section, Settings }
 import ./window { Contents, Division, Window }
@@ -105,9 +105,16 @@ pub proof fn window_has_head(line: [u8]) {
     }
   } by {
     prove blanks_end(line, window.down.span.end) == first_setting(line)
+    no_dot_at(line, settings_end(line, first_setting(line)), window.contents, settings)
     prove not appears_at(line, ".", settings_end(line, first_setting(line)))
     prove not appears_at(line, ".", first_setting(line))
   }
+}
+
+proof fn no_dot_at(line: [u8], at: Int, contents: Contents, settings: Settings) {
+  require are_contents_at(line, at, contents, settings, :frame),
+    after_contents(line, at, contents) == line.size
+  claim not appears_at(line, ".", at)
 }
 
 // Whatever settings the line was said to have, those that were read will do as well.

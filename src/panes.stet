@@ -43,6 +43,27 @@ pub spec fn prefix_of(number: [u8]) -> [u8] {
   if number.size == 0 { [] } else { number + ['.'] }
 }
 
+// The openings that have a sash, in the order that they're written.
+pub spec fn sashed(layout: Layout) -> [Layout] {
+  if layout.sash is not none { return [layout] }
+  divided = layout.divided else return []
+  divided.parts.flat_map(part => sashed(part))
+}
+
+// Whether `sash` is in the opening that its number leads to, where `layout` has the number
+// `number`.
+pub spec fn is_sash_numbered(sash: PlacedSash, layout: Layout, number: [u8]) -> Bool {
+  if layout.sash is not none {
+    return sash.opening == layout.cell
+      and sash.number == if number.size == 0 { "1".bytes } else { number }
+  }
+
+  divided = layout.divided else return false
+  any i in 0..divided.parts.size {
+    is_sash_numbered(sash, divided.parts[i], prefix_of(number) + decimal(i + 1))
+  }
+}
+
 pub spec fn has_sash(layout: Layout) -> Bool {
   layout.sash is not none
     or (layout.divided is some(divided) and any part in divided.parts { has_sash(part) })
@@ -110,13 +131,25 @@ pub fn list_panes(layout: Layout, number: Str = "") -> List<Pane> {
 
 // In the order that they're written. A sash holds no other.
 pub fn list_sashes(layout: Layout, number: Str = "") -> List<PlacedSash> {
+  claim result.map(sash => sash.opening) == sashed(layout).map(each => each.cell)
+  claim result.map(sash => sash.inside) == sashed(layout).map(each => each.glazed())
+  claim every sash in result { is_sash_numbered(sash, layout, number) }
+
   if layout.sash is some(inside) {
     return [PlacedSash { number: shown_number(number), opening: layout.cell, inside }]
   }
 
   divided = layout.divided else return []
   var sashes = List<PlacedSash>()
-  for at, part in divided.parts { sashes.append(list_sashes(part, number_in(number, at))) }
+  for at, part in divided.parts {
+    invariant sashes.map(sash => sash.opening)
+      == divided.parts[..at].flat_map(each => sashed(each)).map(each => each.cell)
+    invariant sashes.map(sash => sash.inside)
+      == divided.parts[..at].flat_map(each => sashed(each)).map(each => each.glazed())
+
+    sashes.append(list_sashes(part, number_in(number, at)))
+  }
+
   sashes
 }
 
@@ -139,7 +172,7 @@ proof fn place_reads_back(number: [u8], parent: [u8], place: Int) {
   number_reads_back_at(number, start, place)
 }
 
-proof fn part_fits(divided: Divided, whole: Cell, at: Int) {
+pub proof fn part_fits(divided: Divided, whole: Cell, at: Int) {
   require covers(divided, whole), 0 <= at < divided.parts.size
   claim is_within(divided.parts[at].cell, whole)
   claim recess_of(divided.parts[at].cell).is_in(recess_of(whole))
@@ -152,7 +185,7 @@ proof fn part_fits(divided: Divided, whole: Cell, at: Int) {
   recesses_rise(divided.extents(), whole.along(divided.axis), at, divided.parts.size - 1)
 }
 
-proof fn recesses_rise(parts: [Extent], whole: Extent, i: Int, j: Int) {
+pub proof fn recesses_rise(parts: [Extent], whole: Extent, i: Int, j: Int) {
   require tiles(parts, whole), 0 <= i <= j < parts.size
   claim i == j or parts[i].recess_end() < parts[j].recess_start()
   decreases j - i
