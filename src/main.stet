@@ -5,6 +5,7 @@ import cli
 import io
 import system
 import ./layout { Layout, lay_out }
+import ./nesting { has_nested_sash, no_sash_is_nested }
 import ./notation { parse }
 import ./problem { Problem }
 import ./report { report }
@@ -62,10 +63,13 @@ fn read_line(options: Options) -> Text {
 
 fn lay_out_line(line: Str) -> Layout {
   claim if fails problem { problem.span.is_in(line) }
+  claim if succeeds { not has_nested_sash(result) }
 
   window = parse(line)
   proof spots_are_in_line(line, window)
-  lay_out(window)
+  layout = lay_out(window)
+  proof no_sash_is_nested(line, window, layout)
+  layout
 }
 
 spec fn mistake_in(line: Str) -> Problem? {
