@@ -28,19 +28,21 @@ Left and Top locate the visible opening, from the frame's outside top left corne
 
 ## The notation
 
-    window    = number "x" number { setting } [ division ]
-    setting   = member "=" profile | "rebate" "=" number | "clearance" "=" number
+    window    = number "x" number { setting } [ division | sash ]
+    setting   = member "=" profile | ( "rebate" | "clearance" | "gap" ) "=" number
     member    = "frame" | "left" | "right" | "head" | "sill" | "mullion" | "transom"
+              | "sash" | "bottomrail" | "bar"
     profile   = number [ "r" number ] [ "c" number ]
+    sash      = "{" [ division ] "}"
     division  = "[" opening mullion opening { mullion opening } "]"
               | "[" opening transom opening { transom opening } "]"
     mullion   = "|" [ "(" profile ")" ]
     transom   = "--" [ "(" profile ")" ]
-    opening   = ( number | share ) [ division ]
+    opening   = ( number | share ) [ division | sash ]
     share     = [ number ] "*"
     number    = digit { digit }
 
-Spaces and tabs may go anywhere except inside a name, a number, a profile, a share or `--`. Lengths are whole millimeters. Numbers go up to 999999999, and divisions may be 1000 deep. Of the numbers that a window uses, only a clearance may be 0.
+Spaces and tabs may go anywhere except inside a name, a number, a profile, a share or `--`. Lengths are whole millimeters. Numbers go up to 999999999, and divisions may be 1000 deep. Of the numbers that a window uses, only a clearance or the gap may be 0. A sash can't hold another sash, at any depth.
 
 - **The size** is the frame's outside width and height. With no division, the window is one pane.
 - **A division** lists openings from left to right between mullions (`|`), or from top to bottom between transoms (`--`). To divide an opening again, put a division after its size.
@@ -63,11 +65,42 @@ This window has a deeper sill, and a slim glazing bar on the right:
     Inside     width   1080 =  520 + (40) + 520
     Opening 2  height   750 =  364 + (22) + 364
 
+## Sashes
+
+Braces put an opening sash in an opening, or in the whole frame. `{}` holds one pane, and `{[* -- *]}` divides the sash's inside, to any depth:
+
+    $ tmp/glasscut '1200x1200 frame=60 mullion=40 rebate=12 clearance=3 sash=48r10c2 gap=2 [* | * {}]'
+    Cutting list (mm)
+    Pane  Cut width  Cut height  Visible width  Visible height  Left  Top
+    1           538        1098            520            1080    60   60
+    2           460        1020            444            1004   658   98
+
+    Sashes (mm)
+    Sash  Outside width  Outside height  Opening width  Opening height  Left  Top
+    2               540            1100            520            1080   620   60
+
+    Sums (mm, with the frame and bars in parentheses)
+    Outside  width   1200 =  (60) + 1080 + (60)
+    Outside  height  1200 =  (60) + 1080 + (60)
+    Inside   width   1080 =  520 + (40) + 520
+    Sash 2   width    540 =  (48) + 444 + (48)
+    Sash 2   height  1100 =  (48) + 1004 + (48)
+
+Sashes have four settings of their own:
+- `sash` is the profile of a sash's four members. Each has one rebate, like a side of the frame.
+- `bottomrail` is optional, and takes the place of `sash` for the bottom member.
+- `bar` is the profile of every `|` and `--` inside a sash, where `mullion` and `transom` never apply. A profile in parentheses takes its place for one bar.
+- `gap` is the room that's left around a sash.
+
+A sash's panes are numbered as if the braces weren't there, and their visible size, Left and Top are those of the glass seen within the sash. The table of sashes gives each one's outside size, and the number, size and position of its opening. A sash in the whole frame is number 1. In the sums, the row for a sash's own division is named "Inside sash N".
+
 ## How sizes are worked out
 
 **Leftover millimeters.** In each division, every share is first rounded down. The millimeters that are left go one each to the shares that lost the most in rounding. On a tie, the one that's written first (further left, or higher up) gets it. So `* | * | *` divides 101 mm as 34, 34, 33, and `* | 2*` divides 100 mm as 33, 67. A fixed size never changes.
 
-**Cutting size.** At each of its four edges, a pane is its visible opening plus that edge's rebate, minus that edge's clearance.
+**Cutting size.** At each of its four edges, a pane is its visible opening plus that edge's rebate, minus that edge's clearance. In a sash, those edges are the sash's members and bars.
+
+**A sash's size.** An opening's fixed size or share measures the opening between the frame and bars, with a sash in it or not. At each edge, the sash's outside is that opening plus that edge's rebate, minus the gap. Its inside is its outside less its members. Above, the opening is 520 wide, the sash 540, its inside 444, and its glass 460.
 
 ## Errors
 
@@ -82,7 +115,14 @@ Dimensions are impossible if:
 - a division's bars and fixed sizes overfill it, or underfill it and it has no share
 - the frame leaves no opening, or a share comes to 0 mm
 - a clearance isn't less than its rebate
-- a side of the frame isn't wider than its rebate, or a bar than its two rebates.
+- a side of the frame or a sash's member isn't wider than its rebate, or a bar than its two rebates.
+
+An error points to a sash, from its `{`, if:
+- `sash` or `gap` isn't set
+- the gap isn't less than the rebate at one of the opening's edges
+- a member isn't wider than the part of it that lies in that rebate
+- the members leave less than 1 mm inside, either way
+- it's inside another sash.
 
 The exit code is 0 for a cutting list, 1 for a mistake in the line, 2 for wrong arguments or unreadable input, and 3 if the output couldn't be written.
 
@@ -90,21 +130,24 @@ The exit code is 0 for a cutting list, 1 for a mistake in the line, 2 for wrong 
 
 Proved, for every line:
 - **Input.** The line is all of the argument, or else all of standard input, but for a byte-order mark at its start and white space at its end. Input that can't be read exits with 2.
-- **Reading.** A line that's accepted is read as the grammar says, from its start to its end. No setting, opening or bar is skipped or made up. Every line that follows the grammar is read, unless a number is out of range, a setting comes twice, a profile is refused, or it gets the error for nesting too deep.
-- **Profiles.** Each edge takes its own width, rebate and clearance, or else its kind's, or else the window's. A profile is refused only if one is missing, or by the two rules on rebates above.
-- **Sums.** At every depth, openings and bars cover exactly the space that they divide, and the frame and its inside add up to the outside size.
+- **Reading.** A line that's accepted is read as the grammar says, from its start to its end. No setting, opening, bar or sash is skipped or made up. Every line that follows the grammar is read, unless a number is out of range, a setting comes twice, a profile is refused, a sash has no gap or is inside another, or it gets the error for nesting too deep.
+- **Profiles.** Each edge takes its own width, rebate and clearance, or else its kind's, or else the window's. That includes a sash's members and bars. A profile is refused only if one is missing, or by the two rules on rebates above.
+- **Sums.** At every depth, openings and bars cover exactly the space that they divide, and the frame and its inside add up to the outside size. A sash's members, bars and openings add up to the sash.
 - **Sizes.** A fixed opening gets exactly its size, and a share is less than 1 mm from its exact proportion. Leftover millimeters go by the rule above, ties included. So no share gets more than one with a larger weight, or than an equal one that's written before it.
-- **Acceptance.** A window that has been read is laid out if, and only if, its sizes add up and leave every opening at least 1 mm each way.
+- **Acceptance.** A window that has been read is laid out if, and only if, its sizes add up and leave every opening at least 1 mm each way, and each member of each sash lies partly in its rebate and partly out of it.
 - **Fit.** Every pane's glass is held on all four edges, stays inside the frame, and touches no other pane.
-- **The list.** Each undivided opening has one row, in the order written, under a number that gives its place and that no other pane has. Each figure is under its own heading, and the cutting size is the opening plus the rebate, minus the clearance, at each edge. The rows of sums are those of the same layout.
+- **Sashes.** A sash's outside is its opening plus the rebate, minus the gap, at each edge. It laps into the rebate on all four edges, stays inside the frame, holds its own glass within it, and touches no other sash and no other glass. None is inside another.
+- **Around a sash.** If two windows that can be made differ only in openings where either has a sash, then those openings, and all that are outside them, have the same sizes, positions and edges in both.
+- **The list.** Each undivided opening has one row, in the order written, under a number that gives its place and that no other pane has. Each figure is under its own heading, and the cutting size is the opening plus the rebate, minus the clearance, at each edge. Each sash has one row, in the order written, under its opening's number, and a window with no sash has no such table. The rows of sums are those of the same layout.
 - **Output.** That report is written once, and apart from the help nothing else goes to standard output. A mistake prints its error instead, and exits with 1. A report or help that can't be written exits with 3.
-- **Spots.** Every error's spot lies in the line, its column is given, and showing it can't crash. For impossible dimensions, the spot is the size that the frame uses up, the division that doesn't add up, or the share that comes to 0 mm.
+- **Spots.** Every error's spot lies in the line, its column is given, and showing it can't crash. For impossible dimensions, the spot is the size that the frame uses up, the sash that doesn't fit, the division that doesn't add up, or the share that comes to 0 mm.
 
 Where the proofs stop, and what's only tested:
-- **That a syntax error's spot is where the line leaves the grammar.** The parser is compared with a plain reader of the grammar, on every line that's one slip away from three samples.
+- **That a syntax error's spot is where the line leaves the grammar.** The parser is compared with a plain reader of the grammar, on every line that's one slip away from five samples.
 - **Lining up the tables.** The proof ends with the rows that are given to the library's `format_table`.
 - **That a profile's error is on the number that's wrong.** That's proved where the profile is worked out. That the parser passes it on is tested, for each edge and each way to give its numbers.
+- **That the error for a missing `sash` or `gap`, or for a sash inside another, is on that sash's `{`.**
 - **The errors' words,** and that the carets line up under the spot.
 - **Telling the window from `--help`** or from too many arguments, and that nesting is refused beyond 1000 deep and no sooner.
 
-A plain model also checks the whole report, or the error's spot, on 1000 made-up windows. The claims are about runs that finish: indexes and overflow are checked at run time, and a script tries the largest numbers, 200,000 panes and the deepest nesting. The claims on reading use src/grammar.stet, which has to change whenever the grammar above does.
+A plain model also checks the whole report, or the error's spot, on 1000 made-up windows without sashes and 1000 that may have them. The claims are about runs that finish: indexes and overflow are checked at run time, and a script tries the largest numbers, 200,000 panes, as many sashes, and the deepest nesting. The claims on reading use src/grammar.stet, which has to change whenever the grammar above does.

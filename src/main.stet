@@ -16,6 +16,13 @@ import ./spots { spots_are_in_line }
 //   glasscut '1800x1200 frame=60 mullion=40 transom=40 rebate=12 clearance=3 [500 | 2* [300 -- *] | *]'
 //
 // | is a mullion and -- is a transom. 500 is a fixed size, and * and 2* are shares of the rest.
+//
+// Braces put an opening sash wherever a division may stand, and {[* -- *]} is a divided one:
+//
+//   glasscut '1200x1200 frame=60 mullion=40 rebate=12 clearance=3 sash=48r10c2 gap=2 [* | * {}]'
+//
+// sash is the profile of its members, and gap is the room around it. bottomrail replaces sash for
+// the bottom member, and bar is the profile of every | and -- in a sash.
 data Options {
   // the window, in quotes. Without it, standard input is read to its end (Ctrl-D)
   notation: cli.AnyText?,

@@ -246,6 +246,15 @@ test "the smallest sash" with scenarios {
   expect_printed(`197x197 frame=60 sash=48 rebate=12 clearance=3 gap=2 {}`, stdout)
 }
 
+test "the help describes sashes, and its example works" with scenarios {
+  with_tool(() => {
+    line = `1200x1200 frame=60 mullion=40 rebate=12 clearance=3 sash=48r10c2 gap=2 [* | * {}]`
+    help = run_command("--help").stdout
+    for words in [line, "bottomrail", `{[* -- *]}`] { expect help.contains(words) }
+    expect run_command("'{line}'").stdout.contains("Sashes (mm)")
+  })
+}
+
 test "a mistake in a sash gives no cutting list" with scenarios {
   with_tool(() => {
     head = "1200x1200 frame=60 mullion=40 transom=40 rebate=12 clearance=3 sash=48"
