@@ -106,7 +106,6 @@ pub proof fn window_has_head(line: [u8]) {
   } by {
     prove blanks_end(line, window.down.span.end) == first_setting(line)
     no_dot_at(line, settings_end(line, first_setting(line)), window.contents, settings)
-    prove not appears_at(line, ".", settings_end(line, first_setting(line)))
     prove not appears_at(line, ".", first_setting(line))
   }
 }
@@ -163,7 +162,5 @@ pub proof fn bar_follows(
   require is_division_at(line, at, division, settings, holder), 0 <= index < division.bars.size
   claim goes_on(line, division, settings, holder, index)
 
-  prove not appears_at(line, ".", after_opening(line, division.openings[index + 1])) by {
-    cases index + 1 < division.bars.size
-  }
+  prove not appears_at(line, ".", after_opening(line, division.openings[index + 1]))
 }

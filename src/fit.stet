@@ -114,6 +114,7 @@ proof fn no_sashes_touch_in(divided: Divided, whole: Cell, count: Int) {
         sash_area(opening).is_before(recess_of(last.cell))
       }
     } by {
+      // The sash stays in its own part's recess, which ends before the last part's starts.
       sashes_in_recess(divided.parts[at])
       parts_are_apart(divided, whole, at, count - 1)
     }

@@ -199,6 +199,7 @@ fn parse_division(edit tokens: Tokens, settings: Settings, holder: Holder) -> Di
   prove every written: Division {
     if is_division_at(line, start, written, settings, holder) { bars.size == written.bars.size }
   } by {
+    // If the grammar had another bar, that would be here instead of the "]".
     if bars.size < written.bars.size {
       bar_follows(line, start, written, settings, holder, bars.size)
     }
