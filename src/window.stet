@@ -20,6 +20,9 @@ pub fn Contents.holder(self, around: Holder) -> Holder {
   if @sash is none { around } else { :sash }
 }
 
+// Glass is only cut to multiples of `size`, which is written at `span`.
+pub data Step { size: Length, span: Span }
+
 pub data Window { across: Outline, down: Outline, contents: Contents }
 
 pub data Opening { sizing: Sizing, span: Span, contents: Contents }

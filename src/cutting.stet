@@ -1,0 +1,65 @@
+// Works out the size that a pane's glass is cut to, in the window's steps if it has any.
+import ./geometry { Axis, Extent }
+import ./panes { Pane }
+import ./problem { Problem }
+import ./window { Step }
+
+// The visible opening plus the rebate, minus the clearance, at each edge.
+pub spec fn exact_cut(extent: Extent) -> Int {
+  extent.size
+    + extent.before.rebate
+    - extent.before.clearance
+    + extent.after.rebate
+    - extent.after.clearance
+}
+
+// With a step, that goes to the nearer of the multiples on either side, or on a tie to the lower.
+pub spec fn due_cut(extent: Extent, step: Step?) -> Int {
+  exact = exact_cut(extent)
+  size = step?.size else return exact
+  below = exact / size * size
+  if exact - below <= below + size - exact { below } else { below + size }
+}
+
+// Whether glass that's `cut` long can lap into the rebate at both ends, and pass the back of
+// neither.
+pub spec fn can_hold(extent: Extent, cut: Int) -> Bool {
+  any start in extent.recess_start()..extent.start {
+    extent.end() < start + cut <= extent.recess_end()
+  }
+}
+
+pub fn size_to_cut(pane: Pane, axis: Axis, step: Step?) -> Int {
+  spec opening = pane.cell.along(axis)
+  claim if succeeds { result == due_cut(opening, step) }
+  claim if succeeds and step is some(given) {
+    result % given.size == 0 and -given.size <= 2 * (result - exact_cut(opening)) < given.size
+  }
+
+  // No glass is ordered that would fall out or wouldn't go in, and no other glass is refused.
+  claim succeeds == can_hold(opening, due_cut(opening, step))
+  claim if fails problem {
+    step is some(given) and given.size > 1 and problem.span == given.span
+  }
+
+  extent = pane.cell.along(axis)
+  exact = extent.cut_size()
+  Step { size, span } = step else return exact
+  rounded = (exact + (size - 1) / 2) / size * size
+
+  // As with no step, the glass laps at least 1 mm at each end, and its clearance may be 0.
+  least = extent.size + 2
+  most = extent.before.rebate + extent.size + extent.after.rebate
+  if least <= rounded <= most { return rounded }
+
+  reason = if rounded < least {
+    "it needs at least {least} mm to be held at both edges"
+  } else {
+    "its rebates only have room for {most} mm"
+  }
+
+  fail Problem {
+    span,
+    message: "in steps of {size}, pane {pane.number}'s cut {axis.dimension} of {exact} mm rounds to {rounded} mm, and {reason}",
+  }
+}
