@@ -13,6 +13,7 @@ spec fn agree(one: Settings, other: Settings) -> Bool {
   one.rebate == other.rebate
     and one.clearance == other.clearance
     and one.gap == other.gap
+    and one.step == other.step
     and every member: Member { one.sections.get(member) == other.sections.get(member) }
 }
 
@@ -24,6 +25,7 @@ proof fn settings_agree(line: [u8], starts: [Int], one: Settings, other: Setting
   prove has_setting(one, "rebate") == has_setting(other, "rebate")
   prove has_setting(one, "clearance") == has_setting(other, "clearance")
   prove has_setting(one, "gap") == has_setting(other, "gap")
+  prove has_setting(one, "step") == has_setting(other, "step")
   prove every member: Member { one.sections.get(member) == other.sections.get(member) } by {
     member_agrees(line, starts, one, other, member)
   }

@@ -72,8 +72,8 @@ spec fn value_start(line: [u8], at: Int) -> Int { blanks_end(line, equals_sign(l
 
 pub spec fn next_setting(line: [u8], at: Int) -> Int {
   value = value_start(line, at)
-  is_number =
-    word_at(line, at) == "rebate" or word_at(line, at) == "clearance" or word_at(line, at) == "gap"
+  name = word_at(line, at)
+  is_number = name == "rebate" or name == "clearance" or name == "gap" or name == "step"
   blanks_end(line, if is_number { digits_end(line, value) } else { section_end(line, value) })
 }
 
@@ -106,6 +106,10 @@ pub spec fn is_setting_at(line: [u8], at: Int, settings: Settings) -> Bool {
     return settings.gap is some(gap) and is_number_at(line, value, gap)
   }
 
+  if name == "step" {
+    return settings.step is some(step) and is_number_at(line, value, step)
+  }
+
   member_named(name) is some(member)
     and settings.sections.get(member) is some(section)
     and is_section_at(line, value, section)
@@ -119,6 +123,7 @@ pub spec fn has_setting(settings: Settings, name: [u8]) -> Bool {
   if name == "rebate" { return settings.rebate is not none }
   if name == "clearance" { return settings.clearance is not none }
   if name == "gap" { return settings.gap is not none }
+  if name == "step" { return settings.step is not none }
   member_named(name) is some(member) and settings.sections.has(member)
 }
 
@@ -253,7 +258,7 @@ spec fn is_size_at(line: [u8], at: Int, outline: Outline) -> Bool {
 
 // Whether `line`, from its start to its end, says `window` with these `settings`.
 pub spec fn says(line: [u8], window: Window, settings: Settings) -> Bool {
-  Window { across, down, contents } = window
+  Window { across, down, step, contents } = window
   times = blanks_end(line, across.span.end)
   first_setting = blanks_end(line, down.span.end)
   first_mark = settings_end(line, first_setting)
@@ -265,6 +270,7 @@ pub spec fn says(line: [u8], window: Window, settings: Settings) -> Bool {
     and settings.for_side(:right).gives(across.after)
     and settings.for_side(:head).gives(down.before)
     and settings.for_side(:sill).gives(down.after)
+    and settings.gives_step(step)
     and are_contents_at(line, first_mark, contents, settings, :frame)
     and after_contents(line, first_mark, contents) == line.size
 }

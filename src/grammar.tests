@@ -48,7 +48,7 @@ fn Reader.settings(edit self, starts: [Int]) -> List<Int> {
     ends.append(@profile(@token(@token(starts, name), "=")))
   }
 
-  for name in ["rebate", "clearance", "gap"] {
+  for name in ["rebate", "clearance", "gap", "step"] {
     ends.append(@number(@blanks(@token(@token(starts, name), "="))))
   }
 
@@ -121,6 +121,7 @@ const samples: List<Text> = [
   "90x60 frame=9r2c1 mullion=9r2c1 [5 | 2* [*--( 7r2c1 )3] |(8) *] ",
   `9x9 frame=9r2c1 sash=8r2c1 gap = 1 bar=7r2c1 [5{} |(9r2c1) * { [*--3 [*|*]] } ]`,
   `9x9 frame=9r2c1 sash=8r2c1bottomrail=9gap=0 {[* |(7r2c1) *]} `,
+  "90x60 frame=9step = 10rebate=2 clearance=1",
 ]
 
 test "the parser accepts what the grammar does, and else points to where they part" {

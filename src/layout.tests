@@ -10,7 +10,7 @@ const one_pane = Contents {}
 
 fn square(size: Length, contents: Contents) -> Window {
   outline = Outline { size, before: frame, after: frame, span }
-  Window { across: outline, down: outline, contents }
+  Window { across: outline, down: outline, step: none, contents }
 }
 
 // Two equal openings, of which the second holds `second`.

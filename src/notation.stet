@@ -61,6 +61,7 @@ pub fn parse(line: Str) -> Window {
       after: settings.side(:sill, size_span),
       span: height.span,
     },
+    step: settings.cutting_step(),
     contents,
   }
 }

@@ -1,4 +1,5 @@
 import ./geometry { Profile }
+import ./window { Step }
 
 // Returns the problem's message, and the line with the spot between « and ».
 fn refusal(line: Str) -> (Text, Text) {
@@ -45,7 +46,7 @@ test "a bad size is refused" {
 test "a bad setting is refused" {
   expect_refused(
     "9x9 «mulion»=4",
-    `"mulion" isn't a setting: use frame, left, right, head, sill, mullion, transom, sash, bottomrail, bar, rebate, clearance or gap`,
+    `"mulion" isn't a setting: use frame, left, right, head, sill, mullion, transom, sash, bottomrail, bar, rebate, clearance, gap or step`,
   )
   expect_refused("9x9 rebate=2 «rebate»=2", "rebate is set twice")
   expect_refused("9x9 frame «4»", `expected "=", but found "4"`)
@@ -58,6 +59,26 @@ test "with no sash, its settings are checked for their syntax alone" {
   expect_refused("{plain} gap=«1.5»", "a gap must be a whole number")
   expect_refused("{plain} gap=0 «gap»=0", "gap is set twice")
   expect_refused("{plain} bar=22r« »8", "expected a rebate, but found a space")
+}
+
+test "a step is optional, and stands anywhere among the settings" {
+  expect parse("9x9 frame=3 rebate=2 clearance=1").step is none
+  line = each(
+    "9x9 step=5 frame=3 rebate=2 clearance=1",
+    "9x9 frame=3step = 5rebate=2 clearance=1",
+    "9x9 frame=3 rebate=2 clearance=1 step=5[* |(7) *]",
+  )
+  at = line.find_or_end('5')
+  expect parse(line).step == Step { size: 5, span: Span { start: at, end: at + 1 } }
+}
+
+test "a bad step is refused" {
+  plain = "9x9 frame=3 rebate=2 clearance=1"
+  expect_refused("{plain} step=«0»", "a step can't be 0")
+  expect_refused("{plain} step=«2.5»", "a step must be a whole number")
+  expect_refused("{plain} step=«-»5", `expected a step, but found "-"`)
+  expect_refused("{plain} step=«1000000000»", "a step can't be more than 999999999")
+  expect_refused("{plain} step=5 «step»=5", "step is set twice")
 }
 
 test "nothing has a default" {

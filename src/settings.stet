@@ -7,7 +7,7 @@ import ./grammar {
 }
 import ./problem { Problem, Span }
 import ./tokens { Number, Tokens }
-import ./window { Sash }
+import ./window { Sash, Step }
 
 // A profile as it's written, such as 60r15c4. What it leaves out comes from a wider setting.
 pub data Section { width: Number, rebate: Number?, clearance: Number? }
@@ -61,6 +61,7 @@ pub type Settings {
   pub readonly rebate: Number?,
   pub readonly clearance: Number?,
   pub readonly gap: Number?,
+  pub readonly step: Number?,
 }
 
 // Whether every number has a spot in `line` for an error to point to.
@@ -68,6 +69,7 @@ pub spec fn Settings.is_in(self, line: [u8]) -> Bool {
   is_any_in(@rebate, line)
     and is_any_in(@clearance, line)
     and is_any_in(@gap, line)
+    and is_any_in(@step, line)
     and every _, section in @sections { section.is_in(line) }
 }
 
@@ -91,7 +93,7 @@ pub fn read_settings(edit tokens: Tokens) -> Settings {
     }
   }
 
-  var settings = Settings { sections: Map(), rebate: none, clearance: none, gap: none }
+  var settings = Settings { sections: Map(), rebate: none, clearance: none, gap: none, step: none }
   var seen = Set<Text>()
   spec var done: [Int] = []  // where each setting so far starts
   loop {
@@ -183,11 +185,14 @@ fn Settings.read_value(edit self, edit tokens: Tokens, name: Str, span: Span) {
   } else if name == "gap" {
     expect_equals_sign(edit tokens)
     @gap = tokens.number("a gap")
+  } else if name == "step" {
+    expect_equals_sign(edit tokens)
+    @step = tokens.number("a step")
   } else {
     members = Member.all.map(member => member.name).join(", ")
     fail Problem {
       span,
-      message: "\"{name}\" isn't a setting: use {members}, rebate, clearance or gap",
+      message: "\"{name}\" isn't a setting: use {members}, rebate, clearance, gap or step",
     }
   }
 }
@@ -220,6 +225,11 @@ pub spec fn Settings.gives_sash(self, sash: Sash) -> Bool {
   @for_sash().gives(sash.member)
     and @for_bottom_rail().gives(sash.bottom_rail)
     and @gap?.value == sash.gap
+}
+
+pub spec fn Settings.gives_step(self, step: Step?) -> Bool {
+  written = @step else return step is none
+  step is some(given) and given.size == written.value and given.span == written.span
 }
 
 // An edge's own number comes first, then its kind's, and then the window's.
@@ -301,6 +311,17 @@ pub fn Settings.sash(self, span: Span) -> Sash {
   bottom_rail = @profile(@sections.get(:bottomrail), :sash, Member.bottomrail.noun, span)
   gap = @gap else fail missing("gap", "sash", "gap", span)
   Sash { member, bottom_rail, gap: gap.value, span }
+}
+
+pub fn Settings.cutting_step(self) -> Step? {
+  claim if @step is some(written) and written.value == 0 {
+    fails problem and problem.span == written.span
+  } else {
+    succeeds and @gives_step(result)
+  }
+
+  number = try @step
+  Step { size: number.positive("a step"), span: number.span }
 }
 
 // Each number comes from `own`, or else from the setting for `kind`, or else from the one for the

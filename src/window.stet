@@ -23,7 +23,7 @@ pub fn Contents.holder(self, around: Holder) -> Holder {
 // Glass is only cut to multiples of `size`, which is written at `span`.
 pub data Step { size: Length, span: Span }
 
-pub data Window { across: Outline, down: Outline, contents: Contents }
+pub data Window { across: Outline, down: Outline, step: Step?, contents: Contents }
 
 pub data Opening { sizing: Sizing, span: Span, contents: Contents }
 
