@@ -10,6 +10,7 @@ import ./notation { parse }
 import ./problem { Problem }
 import ./report { report }
 import ./spots { spots_are_in_line }
+import ./window { Step }
 
 // Prints the glass cutting sizes for a window, in millimeters. For example:
 //
@@ -68,19 +69,27 @@ fn read_line(options: Options) -> Text {
   bytes.utf8_lossy().trim_prefix("\u{feff}").trim_end()
 }
 
-fn lay_out_line(line: Str) -> Layout {
+fn lay_out_line(line: Str) -> (Layout, Step?) {
   claim if fails problem { problem.span.is_in(line) }
-  claim if succeeds { not has_nested_sash(result) }
+  claim if succeeds { not has_nested_sash(result.0) }
+  claim if succeeds and result.1 is some(step) { step.span.is_in(line) }
 
   window = parse(line)
   proof spots_are_in_line(line, window)
   layout = lay_out(window)
   proof no_sash_is_nested(line, window, layout)
-  layout
+  (layout, window.step)
+}
+
+fn report_line(line: Str) -> Text {
+  claim if fails problem { problem.span.is_in(line) }
+
+  (layout, step) = lay_out_line(line)
+  report(layout, step)
 }
 
 spec fn mistake_in(line: Str) -> Problem? {
-  _ = lay_out(parse(line)) catch problem { return problem }
+  _ = report(lay_out(parse(line)), parse(line).step) catch problem { return problem }
   none
 }
 
@@ -97,7 +106,8 @@ fn main() -> u8 {
   // What goes there is the report for the line that was read, once.
   claim before io.write_stdout(text) {
     read_options failed _
-      or (last read_line(_) returned line and text == report(lay_out(parse(line))))
+      or (last read_line(_) returned line
+        and text == report(lay_out(parse(line)), parse(line).step))
   }
 
   claim io.write_stdout.calls.size <= 1
@@ -129,12 +139,12 @@ fn main() -> u8 {
   }
 
   line = read_line(options) catch e { return io.report(2, "glasscut: {e}") }
-  layout = lay_out_line(line) catch problem {
+  text = report_line(line) catch problem {
     io.print_error("glasscut: {problem.describe(line)}")
     return 1
   }
 
-  print(report(layout), "the cutting list")
+  print(text, "the cutting list")
 }
 
 // Returns the exit code.

@@ -276,3 +276,128 @@ test "a mistake in a sash gives no cutting list" with scenarios {
     )
   })
 }
+
+test "three equal lights are cut alike in steps of 5" with scenarios {
+  stdout = """
+    Cutting list (mm, in steps of 5)
+    Pane  Cut width  Cut height  Visible width  Visible height  Left  Top
+    1           550        1100            534            1080    60   60
+    2           550        1100            533            1080   634   60
+    3           550        1100            533            1080  1207   60
+
+    Sums (mm, with the frame and bars in parentheses)
+    Outside  width   1800 =  (60) + 1680 + (60)
+    Outside  height  1200 =  (60) + 1080 + (60)
+    Inside   width   1680 =  534 + (40) + 533 + (40) + 533
+
+    """
+  expect_printed("1800x1200 frame=60 mullion=40 rebate=12 clearance=3 step=5 [* | * | *]", stdout)
+}
+
+test "a size that's exactly halfway goes down" with scenarios {
+  stdout = """
+    Cutting list (mm, in steps of 10)
+    Pane  Cut width  Cut height  Visible width  Visible height  Left  Top
+    1           540         550            527             528    60   60
+
+    Sums (mm, with the frame and bars in parentheses)
+    Outside  width   647 =  (60) + 527 + (60)
+    Outside  height  648 =  (60) + 528 + (60)
+
+    """
+  expect_printed("647x648 step=10 frame=60 rebate=12 clearance=3", stdout)
+}
+
+test "a sash's panes are rounded, and the sash isn't" with scenarios {
+  stdout = """
+    Cutting list (mm, in steps of 5)
+    Pane  Cut width  Cut height  Visible width  Visible height  Left  Top
+    1           540        1105            523            1086    60   60
+    2.1         465         510            447             494   661   98
+    2.2         465         510            447             494   661  614
+
+    Sashes (mm)
+    Sash  Outside width  Outside height  Opening width  Opening height  Left  Top
+    2               543            1106            523            1086   623   60
+
+    Sums (mm, with the frame and bars in parentheses)
+    Outside        width   1206 =  (60) + 1086 + (60)
+    Outside        height  1206 =  (60) + 1086 + (60)
+    Inside         width   1086 =  523 + (40) + 523
+    Sash 2         width    543 =  (48) + 447 + (48)
+    Sash 2         height  1106 =  (48) + 1010 + (48)
+    Inside sash 2  height  1010 =  494 + (22) + 494
+
+    """
+  expect_printed(
+    `1206x1206 frame=60 mullion=40 rebate=12 clearance=3 sash=48r10c2 bar=22r8c2 gap=2 step=5 [* | * {[* -- *]}]`,
+    stdout,
+  )
+}
+
+test "each pane is rounded from its own rebates and clearances" with scenarios {
+  stdout = """
+    Cutting list (mm, in steps of 2)
+    Pane  Cut width  Cut height  Visible width  Visible height  Left  Top
+    1           538         770            521             750    60   60
+    2.1         538         378            520             364   621   60
+    2.2         538         382            520             364   621  446
+
+    Sums (mm, with the frame and bars in parentheses)
+    Outside    width   1201 =  (60) + 1081 + (60)
+    Outside    height   900 =  (60) + 750 + (90)
+    Inside     width   1081 =  521 + (40) + 520
+    Opening 2  height   750 =  364 + (22) + 364
+
+    """
+  expect_printed(
+    "1201x900 frame=60 sill=90r15 mullion=40 step = 2 rebate=12 clearance=3 [* | * [* --(22r8c2) *]]",
+    stdout,
+  )
+}
+
+test "a step of 1 is named in the heading" with scenarios {
+  stdout = """
+    Cutting list (mm, in steps of 1)
+    Pane  Cut width  Cut height  Visible width  Visible height  Left  Top
+    1           499         801            481             783    60   60
+
+    Sums (mm, with the frame and bars in parentheses)
+    Outside  width   601 =  (60) + 481 + (60)
+    Outside  height  903 =  (60) + 783 + (60)
+
+    """
+  expect_printed("601x903 frame=60 rebate=12 clearance=3 step=1", stdout)
+}
+
+test "a mistake in the step gives no cutting list" with scenarios {
+  with_tool(() => {
+    expect_refused(
+      "600x900 frame=60 rebate=12 clearance=3 step=0",
+      "glasscut: column 45: a step can't be 0",
+    )
+    expect_refused(
+      "600x900 step=5 frame=60 rebate=12 clearance=3 step=10",
+      "glasscut: column 47: step is set twice",
+    )
+  })
+}
+
+test "rounded glass that doesn't fit gives no cutting list" with scenarios {
+  with_tool(() => {
+    expect_refused(
+      "1800x1200 frame=60 mullion=40 rebate=12 clearance=3 step=20 [* | * | *]",
+      "glasscut: column 58: in steps of 20, pane 1's cut width of 552 mm rounds to 560 mm, and its rebates only have room for 558 mm",
+    )
+    expect_refused(
+      "602x619 frame=60 rebate=12 clearance=3 step=50",
+      "glasscut: column 45: in steps of 50, pane 1's cut height of 517 mm rounds to 500 mm, and it needs at least 501 mm to be held at both edges",
+    )
+
+    // The frame's clearance would have room for these 3 mm, but the sash's hasn't.
+    expect_refused(
+      `1200x1205 frame=60 mullion=40 rebate=12 clearance=3 sash=48r10c1 gap=2 step=10 [* | * {}]`,
+      "glasscut: column 77: in steps of 10, pane 2's cut height of 1027 mm rounds to 1030 mm, and its rebates only have room for 1029 mm",
+    )
+  })
+}

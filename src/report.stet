@@ -1,22 +1,28 @@
 // Writes the cutting list, the sashes, and the sums that account for every millimeter.
 import unicode
+import ./cutting { can_hold, due_cut, size_to_cut }
 import ./geometry { Axis, Cell, Extent }
 import ./layout { Layout }
 import ./panes { Pane, PlacedSash, list_panes, list_sashes, number_in, prefix_of, shown_number }
+import ./window { Step }
 
-const list_title = "Cutting list (mm)\n"
 const list_columns: [unicode.Align; 7] = [:left, :right, :right, :right, :right, :right, :right]
 const sashes_title = "Sashes (mm)\n"
 const sums_title = "Sums (mm, with the frame and bars in parentheses)\n"
 const sums_columns: [unicode.Align; 4] = [:left, :left, :right, :left]
 
-pub fn report(layout: Layout) -> Text {
-  claim any panes: List<List<Text>> {
+pub fn report(layout: Layout, step: Step?) -> Text {
+  claim succeeds == all_fit(list_panes(layout), step)
+  claim if fails problem {
+    step is some(given) and given.size > 1 and problem.span == given.span
+  }
+
+  claim fails or any panes: List<List<Text>> {
     any sums: List<List<Text>> {
-      lists(panes, list_panes(layout))
+      lists(panes, list_panes(layout), step)
         and sums == sums_for(layout)
         and result
-          == list_title
+          == list_title(step)
             + unicode.format_table(panes, list_columns)
             + "\n"
             + sash_table(list_sashes(layout))
@@ -25,41 +31,52 @@ pub fn report(layout: Layout) -> Text {
     }
   }
 
-  cutting_list = unicode.format_table(pane_rows(list_panes(layout)), list_columns)
+  cutting_list = unicode.format_table(pane_rows(list_panes(layout), step), list_columns)
   sashes = sash_table(list_sashes(layout))
   sums = unicode.format_table(sum_rows(layout), sums_columns)
-  "{list_title}{cutting_list}\n{sashes}{sums_title}{sums}"
+  "{list_title(step)}{cutting_list}\n{sashes}{sums_title}{sums}"
+}
+
+fn list_title(step: Step?) -> Text {
+  size = step?.size else return "Cutting list (mm)\n"
+  "Cutting list (mm, in steps of {size})\n"
+}
+
+// Whether each pane's opening can hold its glass, both ways, at the size that's listed.
+spec fn all_fit(panes: [Pane], step: Step?) -> Bool {
+  every pane in panes {
+    can_hold(pane.cell.across, due_cut(pane.cell.across, step))
+      and can_hold(pane.cell.down, due_cut(pane.cell.down, step))
+  }
 }
 
 // Whether `rows` are the headings, and then one for each pane, in order.
-spec fn lists(rows: [List<Text>], panes: [Pane]) -> Bool {
-  rows.size == 1 + panes.size and every i, pane in panes { is_row_for(rows[1 + i], rows[0], pane) }
-}
-
-spec fn cut_along(extent: Extent) -> Int {
-  extent.size
-    + extent.before.rebate
-    - extent.before.clearance
-    + extent.after.rebate
-    - extent.after.clearance
+spec fn lists(rows: [List<Text>], panes: [Pane], step: Step?) -> Bool {
+  rows.size == 1 + panes.size
+    and every i, pane in panes { is_row_for(rows[1 + i], rows[0], pane, step) }
 }
 
 // Whether `row` has the right figure for `pane` under each of the `headings`.
-spec fn is_row_for(row: [Text], headings: [Text], pane: Pane) -> Bool {
+spec fn is_row_for(row: [Text], headings: [Text], pane: Pane, step: Step?) -> Bool {
   (across, down) = (pane.cell.across, pane.cell.down)
   row.size == headings.size
     and row.size == 7
     and (headings[0] == "Pane" and row[0] == pane.number)
-    and (headings[1] == "Cut width" and row[1] == "{cut_along(across)}")
-    and (headings[2] == "Cut height" and row[2] == "{cut_along(down)}")
+    and (headings[1] == "Cut width" and row[1] == "{due_cut(across, step)}")
+    and (headings[2] == "Cut height" and row[2] == "{due_cut(down, step)}")
     and (headings[3] == "Visible width" and row[3] == "{across.size}")
     and (headings[4] == "Visible height" and row[4] == "{down.size}")
     and (headings[5] == "Left" and row[5] == "{across.start}")
     and (headings[6] == "Top" and row[6] == "{down.start}")
 }
 
-fn pane_rows(panes: [Pane]) -> List<List<Text>> {
-  claim lists(result, panes)
+fn pane_rows(panes: [Pane], step: Step?) -> List<List<Text>> {
+  claim succeeds == all_fit(panes, step)
+  claim if fails problem {
+    step is some(given) and given.size > 1 and problem.span == given.span
+  }
+
+  claim if succeeds { lists(result, panes, step) }
 
   var rows: List<List<Text>> = [
     ["Pane", "Cut width", "Cut height", "Visible width", "Visible height", "Left", "Top"],
@@ -67,8 +84,8 @@ fn pane_rows(panes: [Pane]) -> List<List<Text>> {
   for pane in panes {
     (across, down) = (pane.cell.across, pane.cell.down)
     sizes: [Int; 6] = [
-      across.cut_size(),
-      down.cut_size(),
+      size_to_cut(pane, :across, step),
+      size_to_cut(pane, :down, step),
       across.size,
       down.size,
       across.start,

@@ -275,7 +275,10 @@ fn made_up(seed: Int, has_sashes: Bool) -> Model {
   model
 }
 
-fn printed(line: Str) -> Text { report(lay_out(parse(line))) }
+fn printed(line: Str) -> Text {
+  window = parse(line)
+  report(lay_out(window), window.step)
+}
 
 fn squeezed(text: Str) -> List<Text> { text.lines().map(line => line.words().list().join(" ")) }
 
