@@ -27,6 +27,7 @@ const dimensions = ["width", "height"]
 type Model {
   rng: random.Rng,
   has_sashes: Bool,
+  step: Int?,
   line: Text = "",
   panes: List<Text> = [],
   sashes: List<Text> = [],
@@ -35,6 +36,8 @@ type Model {
   members: List<Timber> = [],    // a sash's top and sides, and its bottom rail
   gap: Int = 0,
   spot: Span? = none,  // where the first impossible size is written
+  step_span: Span? = none,
+  misfit: Text? = none,  // the first rounded size that doesn't fit, as its error names it
 }
 
 // Any width from here has room for any rebates, and any rebate for any clearance.
@@ -94,7 +97,8 @@ fn Model.write_settings(edit self, take settings: List<(Text, Text)>) {
   @rng.shuffle(edit settings)
   for (name, value) in settings {
     if value.is_empty() { continue }
-    for token in [name, "=", value] { _ = @write(token) }
+    spans = [name, "=", value].map(token => @write(token))
+    if name == "step" { @step_span = spans[2] }
   }
 }
 
@@ -107,8 +111,9 @@ fn Model.window(edit self) {
 
   (width_span, _, height_span) = (@write("{width}"), @write("x"), @write("{height}"))
   for_sashes = @sash_settings(whole)
+  for_step: List<(Text, Text)> = if @step is some(step) { [("step", "{step}")] } else { [] }
   @write_settings(
-    for_sashes + [
+    for_sashes + for_step + [
       ("rebate", "{whole.rebate}"),
       ("clearance", "{whole.clearance}"),
       ("frame", frame.text),
@@ -129,6 +134,7 @@ fn Model.window(edit self) {
     Area { start: [left.width, head.width], size, before: [left, head], after: [right, sill] },
     [],
   )
+  if @misfit is not none { @spot = @spot else @step_span }
 }
 
 fn number_of(path: [Text]) -> Text {
@@ -182,10 +188,33 @@ fn Model.glaze(edit self, area: Area, path: [Text], name: Str) {
   if @rng.below(5) > path.size { return @divide(area, path, name) }
 
   number = number_of(path)
-  cut = [0, 1].map(axis => area.size[axis] + area.before[axis].lap() + area.after[axis].lap())
+  cut = [0, 1].map(axis => @cut(area, axis, number))
   @panes.push(
     "{number} {cut[0]} {cut[1]} {area.size[0]} {area.size[1]} {area.start[0]} {area.start[1]}"
   )
+}
+
+fn Model.cut(edit self, area: Area, axis: Int, number: Str) -> Int {
+  (visible, before, after) = (area.size[axis], area.before[axis], area.after[axis])
+  exact = visible + before.lap() + after.lap()
+  step = @step else return exact
+
+  // Looks 1 mm further each time, and below before above.
+  var away = 0
+  while (exact - away) % step != 0 and (exact + away) % step != 0 { away += 1 }
+  cut = if (exact - away) % step == 0 { exact - away } else { exact + away }
+
+  // Tries the glass in every place where the first edge holds it.
+  var fits = false
+  for lap in 1..=before.rebate {
+    if 1 <= cut - visible - lap <= after.rebate { fits = true }
+  }
+
+  if not fits and @misfit is none {
+    @misfit = "pane {number}'s cut {dimensions[axis]} of {exact} mm"
+  }
+
+  cut
 }
 
 fn Model.divide(edit self, area: Area, path: [Text], name: Str) {
@@ -269,8 +298,8 @@ fn hand_out(rest: Int, weights: [Int], edit sizes: List<Int>) {
   }
 }
 
-fn made_up(seed: Int, has_sashes: Bool) -> Model {
-  var model = Model { rng: random.new(seed), has_sashes }
+fn made_up(seed: Int, has_sashes: Bool, step: Int? = none) -> Model {
+  var model = Model { rng: random.new(seed), has_sashes, step }
   model.window()
   model
 }
@@ -314,6 +343,37 @@ test "the report matches a plain model" {
 
   expect nested > 100 and refused > 100 and starved > 0
   if has_sashes { expect misfits > 50 and with_several > 50 }
+}
+
+test "with a step, the cutting list matches the model, and nothing else changes" {
+  has_sashes = each(false, true)
+  var rounded = 0, misfits = 0
+  for seed in 0..1000 {
+    step = [1, 2, 3, 4, 5, 6, 7, 10, 15, 50][seed % 10]
+    model = made_up(seed, has_sashes, step)
+    if model.spot is some(spot) {
+      expect printed(model.line) fails Problem { span, message }
+        and span == spot
+        and (spot != model.step_span or message.contains(model.misfit else panic("it has one")))
+      if spot == model.step_span { misfits += 1 }
+      continue
+    }
+
+    text = printed(model.line)
+    (lines, end) = (squeezed(text), 2 + model.panes.size)
+    expect lines[0] == "Cutting list (mm, in steps of {step})"
+    expect lines[2..end] == model.panes
+    expect_lined_up(text.lines()[1..end])
+
+    written = model.step_span else panic("it has a step")
+    plain_text = printed(model.line.cut_text("step").0 + model.line[written.end..])
+    plain = squeezed(plain_text)
+    expect lines[2..end].map(row => opening_in(row)) == plain[2..end].map(row => opening_in(row))
+    expect text.lines()[end..] == plain_text.lines()[end..]
+    if lines[2..end] != plain[2..end] { rounded += 1 }
+  }
+
+  expect rounded > 100 and misfits > 100
 }
 
 test "with its sashes taken out, a window has the same openings and the same fixed panes" {
@@ -387,10 +447,11 @@ test "the carets are under the spot of an impossible size" {
 test "a damaged line gives a report or points to a spot" (
   seed: u8,
   has_sashes: Bool,
+  has_step: Bool,
   position: u16,
   new_byte: u8?,
 ) {
-  var bytes = made_up(seed, has_sashes).line.into_bytes()
+  var bytes = made_up(seed, has_sashes, if has_step { 5 } else { none }).line.into_bytes()
   at = Int(position) % bytes.size
   if new_byte is some(byte) { bytes[at] = byte } else { bytes.truncate(at) }
   line = bytes.utf8_lossy()

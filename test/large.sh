@@ -1,6 +1,6 @@
 #!/bin/sh
 # Runs the built program, $PROGRAM, on the largest numbers, a very long line and the deepest nesting,
-# without sashes and then with them.
+# without sashes and then with them, and then in steps.
 set -eu
 
 settings='999999999x999999999 frame=60 mullion=5 transom=5 rebate=2 clearance=1'
@@ -49,3 +49,16 @@ window '' '{' '}' 200000 200000 | "$PROGRAM" > out 2> err || code=$?
 test "$code" = 1
 test ! -s out
 grep -q "inside another sash" err
+
+settings='999999999x999999999 frame=60 mullion=25 rebate=12 clearance=3 sash=30 gap=2'
+
+window 'step=7 [999999999*' '|777777777*{}' ']' 199999 1 | "$PROGRAM" > out
+found=$(awk '/^Sashes/ { exit } /^[0-9]/ { n++; off = $2 - $4 - 18
+  if ($2 % 7 || $3 % 7 || off < -3 || off > 3) wrong++ } END { printf "%d %d", n, wrong }' out)
+[ "$found" = "200000 0" ] || { echo "wrong for 200000 panes in steps of 7: $found"; exit 1; }
+
+code=0
+"$PROGRAM" "$settings step=999999999" > out 2> err || code=$?
+test "$code" = 1
+test ! -s out
+grep -q "rounds to 999999999 mm, and its rebates only have room for 999999903 mm" err
