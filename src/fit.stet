@@ -1,5 +1,6 @@
-// Shows that every sash fits among the rest of the window, and holds its own glass.
-import ./area { Area, glass_of, outside_of, recess_of }
+// Shows that every sash fits among the rest of the window, and holds its own glass. Each pane is
+// taken to fill its recess, which covers its glass whether that's rounded or not.
+import ./area { Area, outside_of, recess_of }
 import ./geometry { Cell }
 import ./layout { Divided, Layout, covers }
 import ./panes { part_fits, recesses_rise, sashed, undivided }
@@ -18,7 +19,7 @@ pub proof fn sashes_fit(window: Layout) {
 
   // A sash's own glass is within it, and it touches no other.
   claim every opening in sashed(window) {
-    every pane in undivided(opening) { glass_of(pane).is_well_in(sash_area(opening)) }
+    every pane in undivided(opening) { recess_of(pane).is_well_in(sash_area(opening)) }
   }
 
   claim misses_other_glass(window)
@@ -27,7 +28,7 @@ pub proof fn sashes_fit(window: Layout) {
   no_sashes_touch(window)
   no_glass_touches(window)
   prove every opening in sashed(window) {
-    every pane in undivided(opening) { glass_of(pane).is_well_in(sash_area(opening)) }
+    every pane in undivided(opening) { recess_of(pane).is_well_in(sash_area(opening)) }
   } by {
     glass_in_recess(opening)
   }
@@ -42,18 +43,18 @@ spec fn sashes_are_apart(openings: [Layout]) -> Bool {
 spec fn misses_other_glass(layout: Layout) -> Bool {
   every opening in sashed(layout) {
     every pane in undivided(layout) {
-      undivided(opening).has(pane) or glass_of(pane).is_apart_from(sash_area(opening))
+      undivided(opening).has(pane) or recess_of(pane).is_apart_from(sash_area(opening))
     }
   }
 }
 
 proof fn glass_in_recess(layout: Layout) {
-  claim every pane in undivided(layout) { glass_of(pane).is_in(recess_of(layout.glazed())) }
+  claim every pane in undivided(layout) { recess_of(pane).is_in(recess_of(layout.glazed())) }
   claim recess_of(layout.glazed()).is_in(recess_of(layout.cell))
 
   if layout.divided is some(divided) {
     prove every at, part in divided.parts {
-      every pane in undivided(part) { glass_of(pane).is_in(recess_of(layout.glazed())) }
+      every pane in undivided(part) { recess_of(pane).is_in(recess_of(layout.glazed())) }
     } by {
       glass_in_recess(part)
       part_fits(divided, layout.glazed(), at)
@@ -132,7 +133,7 @@ proof fn no_glass_touches(layout: Layout) {
       every j, other in divided.parts {
         every opening in sashed(part) {
           every pane in undivided(other) {
-            undivided(opening).has(pane) or glass_of(pane).is_apart_from(sash_area(opening))
+            undivided(opening).has(pane) or recess_of(pane).is_apart_from(sash_area(opening))
           }
         }
       }

@@ -94,6 +94,14 @@ pub fn list_panes(layout: Layout, number: Str = "") -> List<Pane> {
   claim every pane in result { is_under(pane.number, number) }
   claim every pane in result { glass_of(pane.cell).is_in(recess_of(layout.cell)) }
 
+  // Rounded glass may lie anywhere in its recess.
+  claim every pane in result { recess_of(pane.cell).is_in(recess_of(layout.cell)) }
+  claim every j in 0..result.size {
+    every i in 0..j {
+      recess_of(result[i].cell).is_before(recess_of(result[j].cell))
+    }
+  }
+
   // A sash's glass may reach further, if the gap is less than the clearance.
   claim has_sash(layout) or every pane in result { is_within(pane.cell, layout.cell) }
   claim every j in 0..result.size {
@@ -107,10 +115,10 @@ pub fn list_panes(layout: Layout, number: Str = "") -> List<Pane> {
   spec parts = divided.parts
   var panes = List<Pane>()
   for at, part in divided.parts {
-    // All the glass so far ends by the end of the previous part's recess, and so before this
-    // part's starts.
+    // All the recesses so far end by the end of the previous part's, and so before this part's
+    // starts.
     invariant every pane in panes {
-      at > 0 and pane.cell.along(axis).glass_end() <= parts[at - 1].cell.along(axis).recess_end()
+      at > 0 and pane.cell.along(axis).recess_end() <= parts[at - 1].cell.along(axis).recess_end()
     }
 
     invariant every pane in panes { place_in(pane.number, number) <= at }

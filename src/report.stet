@@ -38,6 +38,12 @@ pub fn report(layout: Layout, step: Step?) -> Text {
 }
 
 fn list_title(step: Step?) -> Text {
+  claim if step is some(given) {
+    result == "Cutting list (mm, in steps of {given.size})\n"
+  } else {
+    result == "Cutting list (mm)\n"
+  }
+
   size = step?.size else return "Cutting list (mm)\n"
   "Cutting list (mm, in steps of {size})\n"
 }
