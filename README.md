@@ -29,7 +29,7 @@ Left and Top locate the visible opening, from the frame's outside top left corne
 ## The notation
 
     window    = number "x" number { setting } [ division | sash ]
-    setting   = member "=" profile | ( "rebate" | "clearance" | "gap" ) "=" number
+    setting   = member "=" profile | ( "rebate" | "clearance" | "gap" | "step" ) "=" number
     member    = "frame" | "left" | "right" | "head" | "sill" | "mullion" | "transom"
               | "sash" | "bottomrail" | "bar"
     profile   = number [ "r" number ] [ "c" number ]
@@ -94,11 +94,36 @@ Sashes have four settings of their own:
 
 A sash's panes are numbered as if the braces weren't there, and their visible size, Left and Top are those of the glass seen within the sash. The table of sashes gives each one's outside size, and the number, size and position of its opening. A sash in the whole frame is number 1. In the sums, the row for a sash's own division is named "Inside sash N".
 
+## Steps
+
+If your glass is only cut in steps, such as every 5 mm, add the optional setting `step`. Without it, these three lights would be cut 552, 551 and 551 wide, and 1098 high:
+
+    $ tmp/glasscut '1800x1200 frame=60 mullion=40 rebate=12 clearance=3 step=5 [* | * | *]'
+    Cutting list (mm, in steps of 5)
+    Pane  Cut width  Cut height  Visible width  Visible height  Left  Top
+    1           550        1100            534            1080    60   60
+    2           550        1100            533            1080   634   60
+    3           550        1100            533            1080  1207   60
+
+    Sums (mm, with the frame and bars in parentheses)
+    Outside  width   1800 =  (60) + 1680 + (60)
+    Outside  height  1200 =  (60) + 1080 + (60)
+    Inside   width   1680 =  534 + (40) + 533 + (40) + 533
+
+Each cut width and cut height, in a sash or not, goes to the nearest multiple of the step. One that's exactly halfway goes down, so 545 in steps of 10 is 540. Visible sizes, Left and Top, the table of sashes and the sums aren't rounded.
+
+Rounded glass still has to fit. Rounding up may use all of the clearance at both edges, and rounding down has to leave 1 mm of glass in each rebate. If the nearest multiple is beyond either limit, there's an error and no cutting list:
+
+    $ tmp/glasscut '654x900 frame=60 rebate=12 clearance=3 step=20'
+    glasscut: column 45: in steps of 20, pane 1's cut width of 552 mm rounds to 560 mm, and its rebates only have room for 558 mm
+      654x900 frame=60 rebate=12 clearance=3 step=20
+                                                  ^^
+
 ## How sizes are worked out
 
 **Leftover millimeters.** In each division, every share is first rounded down. The millimeters that are left go one each to the shares that lost the most in rounding. On a tie, the one that's written first (further left, or higher up) gets it. So `* | * | *` divides 101 mm as 34, 34, 33, and `* | 2*` divides 100 mm as 33, 67. A fixed size never changes.
 
-**Cutting size.** At each of its four edges, a pane is its visible opening plus that edge's rebate, minus that edge's clearance. In a sash, those edges are the sash's members and bars.
+**Cutting size.** At each of its four edges, a pane is its visible opening plus that edge's rebate, minus that edge's clearance. In a sash, those edges are the sash's members and bars. With a step, that size is then rounded.
 
 **A sash's size.** An opening's fixed size or share measures the opening between the frame and bars, with a sash in it or not. At each edge, the sash's outside is that opening plus that edge's rebate, minus the gap. Its inside is its outside less its members. Above, the opening is 520 wide, the sash 540, its inside 444, and its glass 460.
 
@@ -115,7 +140,8 @@ Dimensions are impossible if:
 - a division's bars and fixed sizes overfill it, or underfill it and it has no share
 - the frame leaves no opening, or a share comes to 0 mm
 - a clearance isn't less than its rebate
-- a side of the frame or a sash's member isn't wider than its rebate, or a bar than its two rebates.
+- a side of the frame or a sash's member isn't wider than its rebate, or a bar than its two rebates
+- a rounded cut size is more than the visible opening plus its two rebates, or less than that opening plus 2 mm.
 
 An error points to a sash, from its `{`, if:
 - `sash` or `gap` isn't set
@@ -135,19 +161,22 @@ Proved, for every line:
 - **Sums.** At every depth, openings and bars cover exactly the space that they divide, and the frame and its inside add up to the outside size. A sash's members, bars and openings add up to the sash.
 - **Sizes.** A fixed opening gets exactly its size, and a share is less than 1 mm from its exact proportion. Leftover millimeters go by the rule above, ties included. So no share gets more than one with a larger weight, or than an equal one that's written before it.
 - **Acceptance.** A window that has been read is laid out if, and only if, its sizes add up and leave every opening at least 1 mm each way, and each member of each sash lies partly in its rebate and partly out of it.
-- **Fit.** Every pane's glass is held on all four edges, stays inside the frame, and touches no other pane.
+- **Fit.** Every pane's glass is held on all four edges, stays inside the frame, and touches no other pane. For rounded glass, that means that the listed size can be placed at least 1 mm into each rebate and past the back of none, and that the rest holds wherever it lies in them.
 - **Sashes.** A sash's outside is its opening plus the rebate, minus the gap, at each edge. It laps into the rebate on all four edges, stays inside the frame, holds its own glass within it, and touches no other sash and no other glass. None is inside another.
 - **Around a sash.** If two windows that can be made differ only in openings where either has a sash, then those openings, and all that are outside them, have the same sizes, positions and edges in both.
-- **The list.** Each undivided opening has one row, in the order written, under a number that gives its place and that no other pane has. Each figure is under its own heading, and the cutting size is the opening plus the rebate, minus the clearance, at each edge. Each sash has one row, in the order written, under its opening's number, and a window with no sash has no such table. The rows of sums are those of the same layout.
+- **Steps.** With a step, the heading names it, and every cut size is the nearest multiple of it, or the lower one on a tie. A window that has been laid out is refused if, and only if, a rounded size can't be placed like that, which never happens with no step or a step of 1. The layout is the same whatever step was read, and all the other figures come from the layout alone.
+- **The list.** Each undivided opening has one row, in the order written, under a number that gives its place and that no other pane has. Each figure is under its own heading, and the cutting size is the opening plus the rebate, minus the clearance, at each edge, rounded only if there's a step. Each sash has one row, in the order written, under its opening's number, and a window with no sash has no such table. The rows of sums are those of the same layout.
 - **Output.** That report is written once, and apart from the help nothing else goes to standard output. A mistake prints its error instead, and exits with 1. A report or help that can't be written exits with 3.
-- **Spots.** Every error's spot lies in the line, its column is given, and showing it can't crash. For impossible dimensions, the spot is the size that the frame uses up, the sash that doesn't fit, the division that doesn't add up, or the share that comes to 0 mm.
+- **Spots.** Every error's spot lies in the line, its column is given, and showing it can't crash. For impossible dimensions, the spot is the size that the frame uses up, the sash that doesn't fit, the division that doesn't add up, the share that comes to 0 mm, or the step whose rounded glass doesn't fit.
 
 Where the proofs stop, and what's only tested:
-- **That a syntax error's spot is where the line leaves the grammar.** The parser is compared with a plain reader of the grammar, on every line that's one slip away from five samples.
+- **That a syntax error's spot is where the line leaves the grammar.** The parser is compared with a plain reader of the grammar, on every line that's one slip away from six samples.
 - **Lining up the tables.** The proof ends with the rows that are given to the library's `format_table`.
 - **That a profile's error is on the number that's wrong.** That's proved where the profile is worked out. That the parser passes it on is tested, for each edge and each way to give its numbers.
 - **That the error for a missing `sash` or `gap`, or for a sash inside another, is on that sash's `{`.**
+- **That writing a step into a line changes no other figure.** It's proved for a window that has been read, but the two lines' reports are only compared in a test.
+- **That the error for `step=0` is on the 0.** As with a profile, only the parser's passing it on isn't proved.
 - **The errors' words,** and that the carets line up under the spot.
 - **Telling the window from `--help`** or from too many arguments, and that nesting is refused beyond 1000 deep and no sooner.
 
-A plain model also checks the whole report, or the error's spot, on 1000 made-up windows without sashes and 1000 that may have them. The claims are about runs that finish: indexes and overflow are checked at run time, and a script tries the largest numbers, 200,000 panes, as many sashes, and the deepest nesting. The claims on reading use src/grammar.stet, which has to change whenever the grammar above does.
+A plain model also checks the whole report, or the error's spot, on 1000 made-up windows without sashes and 1000 that may have them. It checks the cutting list or the spot on as many again with a step. The claims are about runs that finish: indexes and overflow are checked at run time, and a script tries the largest numbers, 200,000 panes, as many sashes, and the deepest nesting. The claims on reading use src/grammar.stet, which has to change whenever the grammar above does.

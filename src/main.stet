@@ -24,6 +24,12 @@ import ./window { Step }
 //
 // sash is the profile of its members, and gap is the room around it. bottomrail replaces sash for
 // the bottom member, and bar is the profile of every | and -- in a sash.
+//
+// step rounds each cut size to the nearest multiple of it, and down from halfway:
+//
+//   glasscut '1800x1200 frame=60 mullion=40 rebate=12 clearance=3 step=5 [* | * | *]'
+//
+// No other figure is rounded. It's an error if rounded glass wouldn't go in, or wouldn't be held.
 data Options {
   // the window, in quotes. Without it, standard input is read to its end (Ctrl-D)
   notation: cli.AnyText?,

@@ -370,6 +370,15 @@ test "a step of 1 is named in the heading" with scenarios {
   expect_printed("601x903 frame=60 rebate=12 clearance=3 step=1", stdout)
 }
 
+test "the help describes steps, and its example works" with scenarios {
+  with_tool(() => {
+    line = "1800x1200 frame=60 mullion=40 rebate=12 clearance=3 step=5 [* | * | *]"
+    help = run_command("--help").stdout
+    for words in [line, "nearest multiple"] { expect help.contains(words) }
+    expect run_command("'{line}'").stdout.contains("in steps of 5")
+  })
+}
+
 test "a mistake in the step gives no cutting list" with scenarios {
   with_tool(() => {
     expect_refused(
