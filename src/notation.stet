@@ -160,6 +160,8 @@ fn parse_division(edit tokens: Tokens, settings: Settings, holder: Holder) -> Di
       and (axis is none) == (bars.size == 0)
       and tokens.at() > start
     invariant blanks_end(line, tokens.at()) == after_opening(line, openings[bars.size])
+
+    // Each opening and bar so far is the one that the line has there.
     invariant every opening in openings { is_opening(line, opening, settings, holder) }
     invariant if axis is some(along) {
       every i, bar in bars {
