@@ -154,29 +154,29 @@ The exit code is 0 for a cutting list, 1 for a mistake in the line, 2 for wrong 
 
 ## What's proved, and what's tested
 
-Proved, for every line:
+These rules are proved for every line, so long as the program finishes. That it never crashes isn't proved: indexes and overflow are checked as it runs.
 - **Input.** The line is all of the argument, or else all of standard input, but for a byte-order mark at its start and white space at its end. Input that can't be read exits with 2.
-- **Reading.** A line that's accepted is read as the grammar says, from its start to its end. No setting, opening, bar or sash is skipped or made up. Every line that follows the grammar is read, unless a number is out of range, a setting comes twice, a profile is refused, a sash has no gap or is inside another, or it gets the error for nesting too deep.
-- **Profiles.** Each edge takes its own width, rebate and clearance, or else its kind's, or else the window's. That includes a sash's members and bars. A profile is refused only if one is missing, or by the two rules on rebates above.
+- **Reading.** A line that's accepted is read as the grammar says, from its start to its end. No setting, opening, bar or sash is skipped or made up. Every line that follows the grammar is read, unless a number is out of range, a setting comes twice, a profile is refused, a sash lacks the `gap` setting or is inside another, or it gets the error for nesting too deep.
+- **Profiles.** Each edge takes its own width, rebate and clearance, or else its kind's, or else the window's. That includes a sash's members and bars. A profile is refused only if one of those three numbers is missing, its clearance isn't less than its rebate, or it isn't wider than its rebates.
 - **Sums.** At every depth, openings and bars cover exactly the space that they divide, and the frame and its inside add up to the outside size. A sash's members, bars and openings add up to the sash.
 - **Sizes.** A fixed opening gets exactly its size, and a share is less than 1 mm from its exact proportion. Leftover millimeters go by the rule above, ties included. So no share gets more than one with a larger weight, or than an equal one that's written before it.
-- **Acceptance.** A window that has been read is laid out if, and only if, its sizes add up and leave every opening at least 1 mm each way, and each member of each sash lies partly in its rebate and partly out of it.
-- **Fit.** Every pane's glass is held on all four edges, stays inside the frame, and touches no other pane. For rounded glass, that means that the listed size can be placed at least 1 mm into each rebate and past the back of none, and that the rest holds wherever it lies in them.
+- **Acceptance.** A window that has been read is refused only if its sizes don't add up, an opening is left with less than 1 mm either way, a sash's member doesn't lie partly in its rebate and partly out of it, or rounded glass doesn't fit. Each of those is always refused.
+- **Fit.** Every pane's glass laps at least 1 mm into the rebate on all four edges, stays inside the frame, and touches no other pane. Rounded glass *can be placed* so that it does, but it may have no clearance left, or be held only when it's packed into just the right position.
 - **Sashes.** A sash's outside is its opening plus the rebate, minus the gap, at each edge. It laps into the rebate on all four edges, stays inside the frame, holds its own glass within it, and touches no other sash and no other glass. None is inside another.
-- **Around a sash.** If two windows that can be made differ only in openings where either has a sash, then those openings, and all that are outside them, have the same sizes, positions and edges in both.
-- **Steps.** With a step, the heading names it, and every cut size is the nearest multiple of it, or the lower one on a tie. A window that has been laid out is refused if, and only if, a rounded size can't be placed like that, which never happens with no step or a step of 1. The layout is the same whatever step was read, and all the other figures come from the layout alone.
+- **Around a sash.** Putting a sash in an opening changes neither that opening nor any size or position outside it, so long as the window can be made both ways.
+- **Steps.** With a step, the heading names it, and every cut size is the nearest multiple of it, or the lower one on a tie. Once the line has been read, the step changes no other figure. A step of 1 never makes glass too big or too small.
 - **The list.** Each undivided opening has one row, in the order written, under a number that gives its place and that no other pane has. Each figure is under its own heading, and the cutting size is the opening plus the rebate, minus the clearance, at each edge, rounded only if there's a step. Each sash has one row, in the order written, under its opening's number, and a window with no sash has no such table. The rows of sums are those of the same layout.
 - **Output.** That report is written once, and apart from the help nothing else goes to standard output. A mistake prints its error instead, and exits with 1. A report or help that can't be written exits with 3.
-- **Spots.** Every error's spot lies in the line, its column is given, and showing it can't crash. For impossible dimensions, the spot is the size that the frame uses up, the sash that doesn't fit, the division that doesn't add up, the share that comes to 0 mm, or the step whose rounded glass doesn't fit.
+- **Spots.** Every error's spot lies in the line, its column is given, and showing it can't crash. If a window is refused after it has been read, the spot is the size that the frame uses up, the sash that doesn't fit, the division that doesn't add up, the share that comes to 0 mm, or the step whose rounded glass doesn't fit.
 
 Where the proofs stop, and what's only tested:
 - **That a syntax error's spot is where the line leaves the grammar.** The parser is compared with a plain reader of the grammar, on every line that's one slip away from six samples.
-- **Lining up the tables.** The proof ends with the rows that are given to the library's `format_table`.
+- **Turning the tables' rows into text.** The proof ends with the rows that are given to the library's `format_table`, which writes them out and lines them up.
 - **That a profile's error is on the number that's wrong.** That's proved where the profile is worked out. That the parser passes it on is tested, for each edge and each way to give its numbers.
 - **That the error for a missing `sash` or `gap`, or for a sash inside another, is on that sash's `{`.**
-- **That writing a step into a line changes no other figure.** It's proved for a window that has been read, but the two lines' reports are only compared in a test.
+- **That adding `step` to a line doesn't change how the rest of it is read.** A test compares the reports with and without it.
 - **That the error for `step=0` is on the 0.** As with a profile, only the parser's passing it on isn't proved.
 - **The errors' words,** and that the carets line up under the spot.
 - **Telling the window from `--help`** or from too many arguments, and that nesting is refused beyond 1000 deep and no sooner.
 
-A plain model also checks the whole report, or the error's spot, on 1000 made-up windows without sashes and 1000 that may have them. It checks the cutting list or the spot on as many again with a step. The claims are about runs that finish: indexes and overflow are checked at run time, and a script tries the largest numbers, 200,000 panes, as many sashes, and the deepest nesting. The claims on reading use src/grammar.stet, which has to change whenever the grammar above does.
+A plain model also checks the whole report, or the error's spot, on 1000 made-up windows without sashes and 1000 that may have them. It checks the cutting list or the spot on as many again with a step. A script tries the largest numbers, 200,000 panes, as many sashes, and the deepest nesting. The claims on reading use src/grammar.stet, which has to change whenever the grammar above does.
