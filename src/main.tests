@@ -410,3 +410,34 @@ test "rounded glass that doesn't fit gives no cutting list" with scenarios {
     )
   })
 }
+
+test "glass isn't rounded up until it has no clearance" with scenarios {
+  with_tool(() => {
+    expect_refused(
+      "1008x1008 frame=60 rebate=6 clearance=2 step=10",
+      "glasscut: column 46: in steps of 10, pane 1's cut width of 896 mm rounds to 900 mm, and its rebates only have room for 898 mm",
+    )
+    expect_refused(
+      "1000x999 frame=60 rebate=6 clearance=2 step=10",
+      "glasscut: column 45: in steps of 10, pane 1's cut height of 887 mm rounds to 890 mm, and its rebates only have room for 889 mm",
+    )
+    expect_refused(
+      `1200x1206 frame=60 mullion=40 rebate=12 clearance=0 sash=48r10c2 gap=2 step=10 [* | * {}]`,
+      "glasscut: column 77: in steps of 10, pane 2's cut height of 1026 mm rounds to 1030 mm, and its rebates only have room for 1028 mm",
+    )
+  })
+}
+
+test "an edge with no clearance needs no room" with scenarios {
+  stdout = """
+    Cutting list (mm, in steps of 10)
+    Pane  Cut width  Cut height  Visible width  Visible height  Left  Top
+    1           560         800            537             780    60   60
+
+    Sums (mm, with the frame and bars in parentheses)
+    Outside  width   657 =  (60) + 537 + (60)
+    Outside  height  900 =  (60) + 780 + (60)
+
+    """
+  expect_printed("657x900 frame=60 left=60c0 rebate=12 clearance=3 step=10", stdout)
+}
