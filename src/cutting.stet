@@ -1,5 +1,5 @@
 // Works out the size that a pane's glass is cut to, in the window's steps if it has any.
-import ./geometry { Axis, Extent }
+import ./geometry { Axis, Extent, Profile }
 import ./panes { Pane }
 import ./problem { Problem }
 import ./window { Step }
@@ -21,11 +21,17 @@ pub spec fn due_cut(extent: Extent, step: Step?) -> Int {
   if exact - below <= below + size - exact { below } else { below + size }
 }
 
-// Whether glass that's `cut` long can lap into the rebate at both ends, and pass the back of
-// neither.
+// Whether glass that reaches `lap` past this edge is in its rebate, with room to spare if the edge
+// has a clearance.
+spec fn sits_in(edge: Profile, lap: Int) -> Bool {
+  room = edge.rebate - lap
+  lap >= 1 and room >= 0 and (edge.clearance == 0 or room >= 1)
+}
+
+// Whether glass that's `cut` long can be set so that it sits in the rebates at both ends.
 pub spec fn can_hold(extent: Extent, cut: Int) -> Bool {
-  any start in extent.recess_start()..extent.start {
-    extent.end() < start + cut <= extent.recess_end()
+  any lap in 1..=extent.before.rebate {
+    sits_in(extent.before, lap) and sits_in(extent.after, cut - extent.size - lap)
   }
 }
 

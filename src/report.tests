@@ -22,6 +22,11 @@ data Timber { text: Text, width: Int, rebate: Int, clearance: Int }
 // How far the glass reaches past this edge.
 fn Timber.lap(self) -> Int { @rebate - @clearance }
 
+// Whether glass may reach `lap` past this edge. It can only touch the back if there's no clearance.
+fn Timber.takes(self, lap: Int) -> Bool {
+  1 <= lap < @rebate or (lap == @rebate and @clearance == 0)
+}
+
 const dimensions = ["width", "height"]
 
 type Model {
@@ -37,7 +42,7 @@ type Model {
   gap: Int = 0,
   spot: Span? = none,  // where the first impossible size is written
   step_span: Span? = none,
-  misfit: Text? = none,  // the first rounded size that doesn't fit, as its error names it
+  misfit: Text? = none,  // what the error says of the first rounded size that doesn't fit
 }
 
 // Any width from here has room for any rebates, and any rebate for any clearance.
@@ -204,17 +209,31 @@ fn Model.cut(edit self, area: Area, axis: Int, number: Str) -> Int {
   while (exact - away) % step != 0 and (exact + away) % step != 0 { away += 1 }
   cut = if (exact - away) % step == 0 { exact - away } else { exact + away }
 
-  // Tries the glass in every place where the first edge holds it.
-  var fits = false
-  for lap in 1..=before.rebate {
-    if 1 <= cut - visible - lap <= after.rebate { fits = true }
-  }
+  if not can_glaze(cut - visible, before, after) and @misfit is none {
+    // The limit is the size that's nearest to the rounded one, and can be glazed.
+    var limit = cut
+    while not can_glaze(limit - visible, before, after) { limit += (exact - cut).sign() }
+    reason = if cut > exact {
+      "its rebates only have room for {limit} mm"
+    } else {
+      "it needs at least {limit} mm to be held at both edges"
+    }
 
-  if not fits and @misfit is none {
-    @misfit = "pane {number}'s cut {dimensions[axis]} of {exact} mm"
+    @misfit =
+      "pane {number}'s cut {dimensions[axis]} of {exact} mm rounds to {cut} mm, and {reason}"
   }
 
   cut
+}
+
+// `hidden` is how much longer the glass is than its visible opening.
+fn can_glaze(hidden: Int, before: Timber, after: Timber) -> Bool {
+  // Tries the glass in every place where the first edge holds it.
+  for lap in 1..=before.rebate {
+    if before.takes(lap) and after.takes(hidden - lap) { return true }
+  }
+
+  false
 }
 
 fn Model.divide(edit self, area: Area, path: [Text], name: Str) {
@@ -354,7 +373,7 @@ test "with a step, the cutting list matches the model, and nothing else changes"
     if model.spot is some(spot) {
       expect printed(model.line) fails Problem { span, message }
         and span == spot
-        and (spot != model.step_span or message.contains(model.misfit else panic("it has one")))
+        and (spot != model.step_span or message.ends_with(model.misfit else panic("it has one")))
       if spot == model.step_span { misfits += 1 }
       continue
     }
