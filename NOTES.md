@@ -1,15 +1,14 @@
 # Notes
 
 ## Open questions
-- **What should happen when the nearest multiple of the step doesn't fit?** The ticket doesn't say, and rule 5 outranks it, so the window is refused. With `rebate=12 clearance=3`, a cut width of 552 in steps of 20 would be 560, in a recess of 558. The multiple on the other side sometimes fits, as 540 does there, and could be listed instead. It isn't, since the ticket asks for the nearest.
-- **How much of the clearance and the lap may rounding use up?** As much as the settings themselves may: all of the clearance, and all but 1 mm of the lap at each edge. So a rounded pane may fill its recess exactly, or have to sit off center in it.
+- **How much of the lap may rounding use up?** All but 1 mm at each edge. So a rounded pane may have to sit off center in its recess.
 
 ## Rules that must always hold
 1. Openings and bars add up exactly to the space they divide, in whole millimeters.
 2. An opening with a fixed size gets exactly that size, and a share is less than 1 mm from its exact proportion.
 3. Leftover millimeters go to the shares that lost the most in rounding down, and on a tie to the one that's written first.
 4. A pane is its visible opening plus the rebate, minus the clearance, at each edge. In a sash, those are the sash's own members' and bars'. With a step, that size is then rounded to the nearest multiple of it, and down if it's exactly halfway.
-5. The glass fits: every pane is held on all four edges, stays inside the frame, and touches no other pane. That goes for rounded glass too: each way, it's at least 2 mm more than its visible opening, and no more than that opening plus its two rebates.
+5. The glass fits: every pane is held on all four edges, stays inside the frame, and touches no other pane. That goes for rounded glass too. If the nearest multiple doesn't fit, the window is refused, and the multiple on the other side is never listed.
 6. Bad syntax or impossible dimensions give an error that points to the spot, and no cutting list.
 7. A sash's outside is its opening plus the rebate, minus the gap, at each edge.
 8. Every sash fits: it laps into the rebate on all four edges, stays inside the frame, and touches no other sash and no pane but its own.
@@ -18,6 +17,7 @@
 11. With a step, every cut size in the list is a multiple of it.
 12. A step changes no figure in the tables but the cut sizes.
 13. A window without a step prints exactly as it did before there were steps.
+14. Every listed pane can be set with at least 1 mm of room at each edge whose clearance isn't 0.
 
 ## Other rules
 - Only the first mistake that's found is reported, and the whole line is parsed before any division is added up or any sash is fitted. Glass is rounded last, in the list's order and width before height.

@@ -112,10 +112,14 @@ If your glass is only cut in steps, such as every 5 mm, add the optional setting
 
 Each cut width and cut height, in a sash or not, goes to the nearest multiple of the step. One that's exactly halfway goes down, so 545 in steps of 10 is 540. Visible sizes, Left and Top, the table of sashes and the sums aren't rounded.
 
-Rounded glass still has to fit. Rounding up may use all of the clearance at both edges, and rounding down has to leave 1 mm of glass in each rebate. If the nearest multiple is beyond either limit, there's an error and no cutting list:
+Rounded glass still has to fit. These limits apply to width and height, in a sash too, by each edge's own rebate and clearance:
+- **Rounding up** has to leave 1 mm at each edge that has a clearance. So the most is the visible opening plus its two rebates, less 1 mm for each of those edges whose clearance isn't 0.
+- **Rounding down** has to leave 1 mm of glass in each rebate.
+
+A size that's exactly at a limit is listed. If the nearest multiple is beyond one, there's an error and no cutting list, even if the multiple on the other side would fit:
 
     $ tmp/glasscut '654x900 frame=60 rebate=12 clearance=3 step=20'
-    glasscut: column 45: in steps of 20, pane 1's cut width of 552 mm rounds to 560 mm, and its rebates only have room for 558 mm
+    glasscut: column 45: in steps of 20, pane 1's cut width of 552 mm rounds to 560 mm, and its rebates only have room for 556 mm
       654x900 frame=60 rebate=12 clearance=3 step=20
                                                   ^^
 
@@ -141,7 +145,7 @@ Dimensions are impossible if:
 - the frame leaves no opening, or a share comes to 0 mm
 - a clearance isn't less than its rebate
 - a side of the frame or a sash's member isn't wider than its rebate, or a bar than its two rebates
-- a rounded cut size is more than the visible opening plus its two rebates, or less than that opening plus 2 mm.
+- a rounded cut size is beyond one of the two limits under Steps.
 
 An error points to a sash, from its `{`, if:
 - `sash` or `gap` isn't set

@@ -48,14 +48,14 @@ pub fn size_to_cut(pane: Pane, axis: Axis, step: Step?) -> Int {
     step is some(given) and given.size > 1 and problem.span == given.span
   }
 
+  proof has_position(opening, due_cut(opening, step))
   extent = pane.cell.along(axis)
   exact = extent.cut_size()
   Step { size, span } = step else return exact
   rounded = (exact + (size - 1) / 2) / size * size
 
-  // As with no step, the glass laps at least 1 mm at each end, and its clearance may be 0.
   least = extent.size + 2
-  most = extent.before.rebate + extent.size + extent.after.rebate
+  most = deepest_lap(extent.before) + extent.size + deepest_lap(extent.after)
   if least <= rounded <= most { return rounded }
 
   reason = if rounded < least {
@@ -67,5 +67,19 @@ pub fn size_to_cut(pane: Pane, axis: Axis, step: Step?) -> Int {
   fail Problem {
     span,
     message: "in steps of {size}, pane {pane.number}'s cut {axis.dimension} of {exact} mm rounds to {rounded} mm, and {reason}",
+  }
+}
+
+// Rounding up has to leave 1 mm of an edge's clearance, if it has any.
+fn deepest_lap(edge: Profile) -> Int { edge.rebate - min(edge.clearance, 1) }
+
+// The glass goes as deep into the first rebate as it can, while it still laps into the second.
+proof fn has_position(extent: Extent, cut: Int) {
+  spec hidden = cut - extent.size
+  claim if 2 <= hidden <= deepest_lap(extent.before) + deepest_lap(extent.after) {
+    can_hold(extent, cut)
+  } by {
+    spec lap = min(deepest_lap(extent.before), hidden - 1)
+    prove sits_in(extent.before, lap) and sits_in(extent.after, cut - extent.size - lap)
   }
 }

@@ -23,11 +23,11 @@ test "a size goes to the nearest multiple, and down from halfway" {
   expect width_to_cut(527, 1) == 545
 }
 
-test "rounded glass may fill its recess, and no more" {
-  expect width_to_cut(536, 20) == 560
-  expect width_to_cut(535, 20) fails Problem {
+test "rounding up leaves 1 mm of the clearance at each edge" {
+  expect width_to_cut(538, 20) == 560
+  expect width_to_cut(537, 20) fails Problem {
     span,
-    message: "in steps of 20, pane 2.1's cut width of 553 mm rounds to 560 mm, and its rebates only have room for 559 mm",
+    message: "in steps of 20, pane 2.1's cut width of 555 mm rounds to 560 mm, and its rebates only have room for 559 mm",
   }
 }
 
@@ -46,6 +46,6 @@ test "glass isn't rounded away to nothing" {
 
 test "one edge's clearance makes up for the other's" {
   tight = Profile { ..frame, clearance: 0 }
-  expect width_to_cut(526, 10, before: tight) == 550
-  expect width_to_cut(525, 10, before: tight) fails Problem { .. }
+  expect width_to_cut(527, 10, before: tight) == 550
+  expect width_to_cut(526, 10, before: tight) fails Problem { .. }
 }

@@ -396,7 +396,7 @@ test "rounded glass that doesn't fit gives no cutting list" with scenarios {
   with_tool(() => {
     expect_refused(
       "1800x1200 frame=60 mullion=40 rebate=12 clearance=3 step=20 [* | * | *]",
-      "glasscut: column 58: in steps of 20, pane 1's cut width of 552 mm rounds to 560 mm, and its rebates only have room for 558 mm",
+      "glasscut: column 58: in steps of 20, pane 1's cut width of 552 mm rounds to 560 mm, and its rebates only have room for 556 mm",
     )
     expect_refused(
       "602x619 frame=60 rebate=12 clearance=3 step=50",
@@ -406,7 +406,7 @@ test "rounded glass that doesn't fit gives no cutting list" with scenarios {
     // The frame's clearance would have room for these 3 mm, but the sash's hasn't.
     expect_refused(
       `1200x1205 frame=60 mullion=40 rebate=12 clearance=3 sash=48r10c1 gap=2 step=10 [* | * {}]`,
-      "glasscut: column 77: in steps of 10, pane 2's cut height of 1027 mm rounds to 1030 mm, and its rebates only have room for 1029 mm",
+      "glasscut: column 77: in steps of 10, pane 2's cut height of 1027 mm rounds to 1030 mm, and its rebates only have room for 1027 mm",
     )
   })
 }

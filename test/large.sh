@@ -61,4 +61,4 @@ code=0
 "$PROGRAM" "$settings step=999999999" > out 2> err || code=$?
 test "$code" = 1
 test ! -s out
-grep -q "rounds to 999999999 mm, and its rebates only have room for 999999903 mm" err
+grep -q "rounds to 999999999 mm, and its rebates only have room for 999999901 mm" err
