@@ -441,3 +441,39 @@ test "an edge with no clearance needs no room" with scenarios {
     """
   expect_printed("657x900 frame=60 left=60c0 rebate=12 clearance=3 step=10", stdout)
 }
+
+test "glass isn't rounded down until it isn't held" with scenarios {
+  with_tool(() => {
+    expect_refused(
+      "1000x1017 frame=60 rebate=6 clearance=2 step=10",
+      "glasscut: column 46: in steps of 10, pane 1's cut height of 905 mm rounds to 900 mm, and it needs at least 902 mm to be held at both edges",
+    )
+
+    // The smaller lap sets the limit, whichever edge has it.
+    for side in ["left", "right"] {
+      expect_refused(
+        "711x900 frame=60 {side}=60r6c2 rebate=12 clearance=3 step=10",
+        "glasscut: column {53 + side.size}: in steps of 10, pane 1's cut width of 604 mm rounds to 600 mm, and it needs at least 601 mm to be held at both edges",
+      )
+    }
+
+    expect_refused(
+      `1204x1200 frame=60 mullion=40 rebate=12 clearance=3 sash=48r6c2 gap=2 step=10 [* | * {}]`,
+      "glasscut: column 76: in steps of 10, pane 2's cut width of 454 mm rounds to 450 mm, and it needs at least 451 mm to be held at both edges",
+    )
+  })
+}
+
+test "glass that's rounded down to exactly its limit is listed" with scenarios {
+  stdout = """
+    Cutting list (mm, in steps of 10)
+    Pane  Cut width  Cut height  Visible width  Visible height  Left  Top
+    1           890         900            880             895    60   60
+
+    Sums (mm, with the frame and bars in parentheses)
+    Outside  width   1000 =  (60) + 880 + (60)
+    Outside  height  1015 =  (60) + 895 + (60)
+
+    """
+  expect_printed("1000x1015 frame=60 rebate=6 clearance=2 step=10", stdout)
+}
