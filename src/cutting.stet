@@ -29,10 +29,20 @@ spec fn sits_in(edge: Profile, lap: Int) -> Bool {
 }
 
 // Whether glass that's `cut` long can be set so that it sits in the rebates at both ends.
-pub spec fn can_hold(extent: Extent, cut: Int) -> Bool {
+spec fn can_set(extent: Extent, cut: Int) -> Bool {
   any lap in 1..=extent.before.rebate {
     sits_in(extent.before, lap) and sits_in(extent.after, cut - extent.size - lap)
   }
+}
+
+// Whether glass that's set with its full clearance at either end laps into the opposite rebate.
+spec fn reaches_across(extent: Extent, cut: Int) -> Bool {
+  extent.recess_start() + extent.before.clearance + cut > extent.end()
+    and extent.recess_end() - extent.after.clearance - cut < extent.start
+}
+
+pub spec fn can_hold(extent: Extent, cut: Int) -> Bool {
+  can_set(extent, cut) and reaches_across(extent, cut)
 }
 
 pub fn size_to_cut(pane: Pane, axis: Axis, step: Step?) -> Int {
@@ -77,7 +87,7 @@ fn deepest_lap(edge: Profile) -> Int { edge.rebate - min(edge.clearance, 1) }
 proof fn has_position(extent: Extent, cut: Int) {
   spec hidden = cut - extent.size
   claim if 2 <= hidden <= deepest_lap(extent.before) + deepest_lap(extent.after) {
-    can_hold(extent, cut)
+    can_set(extent, cut)
   } by {
     spec lap = min(deepest_lap(extent.before), hidden - 1)
     prove sits_in(extent.before, lap) and sits_in(extent.after, cut - extent.size - lap)

@@ -228,6 +228,9 @@ fn Model.cut(edit self, area: Area, axis: Int, number: Str) -> Int {
 
 // `hidden` is how much longer the glass is than its visible opening.
 fn can_glaze(hidden: Int, before: Timber, after: Timber) -> Bool {
+  // Sets the glass with its full clearance at each edge in turn, and looks at the other.
+  if hidden - before.lap() < 1 or hidden - after.lap() < 1 { return false }
+
   // Tries the glass in every place where the first edge holds it.
   for lap in 1..=before.rebate {
     if before.takes(lap) and after.takes(hidden - lap) { return true }
