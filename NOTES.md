@@ -1,7 +1,7 @@
 # Notes
 
 ## Open questions
-- **How much of the lap may rounding use up?** All but 1 mm at each edge. So a rounded pane may have to sit off center in its recess.
+None.
 
 ## Rules that must always hold
 1. Openings and bars add up exactly to the space they divide, in whole millimeters.
@@ -18,6 +18,7 @@
 12. A step changes no figure in the tables but the cut sizes.
 13. A window without a step prints exactly as it did before there were steps.
 14. Every listed pane can be set with at least 1 mm of room at each edge whose clearance isn't 0.
+15. Every listed pane, set with its full clearance at any one edge, laps at least 1 mm into the opposite rebate.
 
 ## Other rules
 - Only the first mistake that's found is reported, and the whole line is parsed before any division is added up or any sash is fitted. Glass is rounded last, in the list's order and width before height.

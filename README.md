@@ -114,9 +114,9 @@ Each cut width and cut height, in a sash or not, goes to the nearest multiple of
 
 Rounded glass still has to fit. These limits apply to width and height, in a sash too, by each edge's own rebate and clearance:
 - **Rounding up** has to leave 1 mm at each edge that has a clearance. So the most is the visible opening plus its two rebates, less 1 mm for each of those edges whose clearance isn't 0.
-- **Rounding down** has to leave 1 mm of glass in each rebate.
+- **Rounding down** has to leave 1 mm of glass in the opposite rebate, when the pane is set with its full clearance at either edge. An edge's lap is its rebate minus its clearance, so rounding has to take off less than the smaller of the two laps.
 
-A size that's exactly at a limit is listed. If the nearest multiple is beyond one, there's an error and no cutting list, even if the multiple on the other side would fit:
+With `rebate=6 clearance=2`, a visible 897 mm is cut to 905 mm, and may be rounded to anything from 902 to 907 mm. A size that's exactly at a limit is listed. If the nearest multiple is beyond one, there's an error and no cutting list, even if the multiple on the other side would fit:
 
     $ tmp/glasscut '654x900 frame=60 rebate=12 clearance=3 step=20'
     glasscut: column 45: in steps of 20, pane 1's cut width of 552 mm rounds to 560 mm, and its rebates only have room for 556 mm

@@ -64,7 +64,8 @@ pub fn size_to_cut(pane: Pane, axis: Axis, step: Step?) -> Int {
   Step { size, span } = step else return exact
   rounded = (exact + (size - 1) / 2) / size * size
 
-  least = extent.size + 2
+  // Rounding down has to take off less than the smaller lap.
+  least = exact - min(exact_lap(extent.before), exact_lap(extent.after)) + 1
   most = deepest_lap(extent.before) + extent.size + deepest_lap(extent.after)
   if least <= rounded <= most { return rounded }
 
@@ -79,6 +80,8 @@ pub fn size_to_cut(pane: Pane, axis: Axis, step: Step?) -> Int {
     message: "in steps of {size}, pane {pane.number}'s cut {axis.dimension} of {exact} mm rounds to {rounded} mm, and {reason}",
   }
 }
+
+fn exact_lap(edge: Profile) -> Int { edge.rebate - edge.clearance }
 
 // Rounding up has to leave 1 mm of an edge's clearance, if it has any.
 fn deepest_lap(edge: Profile) -> Int { edge.rebate - min(edge.clearance, 1) }

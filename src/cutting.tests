@@ -31,11 +31,11 @@ test "rounding up leaves 1 mm of the clearance at each edge" {
   }
 }
 
-test "rounded glass laps at least 1 mm at each edge" {
-  expect width_to_cut(498, 50) == 500
-  expect width_to_cut(499, 50) fails Problem {
+test "rounding down takes off less than a lap" {
+  expect width_to_cut(490, 50) == 500
+  expect width_to_cut(491, 50) fails Problem {
     span,
-    message: "in steps of 50, pane 2.1's cut width of 517 mm rounds to 500 mm, and it needs at least 501 mm to be held at both edges",
+    message: "in steps of 50, pane 2.1's cut width of 509 mm rounds to 500 mm, and it needs at least 501 mm to be held at both edges",
   }
 }
 

@@ -400,7 +400,7 @@ test "rounded glass that doesn't fit gives no cutting list" with scenarios {
     )
     expect_refused(
       "602x619 frame=60 rebate=12 clearance=3 step=50",
-      "glasscut: column 45: in steps of 50, pane 1's cut height of 517 mm rounds to 500 mm, and it needs at least 501 mm to be held at both edges",
+      "glasscut: column 45: in steps of 50, pane 1's cut height of 517 mm rounds to 500 mm, and it needs at least 509 mm to be held at both edges",
     )
 
     // The frame's clearance would have room for these 3 mm, but the sash's hasn't.
