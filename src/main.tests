@@ -477,3 +477,20 @@ test "glass that's rounded down to exactly its limit is listed" with scenarios {
     """
   expect_printed("1000x1015 frame=60 rebate=6 clearance=2 step=10", stdout)
 }
+
+test "the advice for a division with one opening keeps its sash or its division" with scenarios {
+  with_tool(() => {
+    advice =
+      "a division needs at least two openings: leave out these brackets and the opening's size"
+    sashed = "600x900 frame=60 rebate=12 clearance=3 sash=48r10c2 gap=2"
+    expect_refused(sashed + ` [* {}]`, "glasscut: column 59: {advice}, and keep its sash")
+    expect_refused(
+      sashed + ` bar=30 [* {[* | *]}]`,
+      "glasscut: column 66: {advice}, and keep its sash",
+    )
+    expect_refused(
+      "1200x1200 frame=60 mullion=40 transom=40 rebate=12 clearance=3 [* | * [* [* -- *]]]",
+      "glasscut: column 71: {advice}, and keep its division",
+    )
+  })
+}
