@@ -40,7 +40,8 @@ type Model {
   bar_kinds: List<Timber> = [],  // the mullion, the transom and a sash's bar
   members: List<Timber> = [],    // a sash's top and sides, and its bottom rail
   gap: Int = 0,
-  spot: Span? = none,  // where the first impossible size is written
+  contents: List<Span> = [],  // what's written in the frame, and in each opening and each sash
+  spot: Span? = none,         // where the first impossible size is written
   step_span: Span? = none,
   misfit: Text? = none,  // what the error says of the first rounded size that doesn't fit
 }
@@ -147,8 +148,14 @@ fn number_of(path: [Text]) -> Text {
 }
 
 fn Model.opening(edit self, area: Area, path: [Text]) {
-  if @has_sashes and not area.is_in_sash and @rng.below(4) == 0 { return @sash(area, path) }
-  @glaze(area, path, if path.is_empty() { "Inside" } else { "Opening {number_of(path)}" })
+  start = @line.size
+  if @has_sashes and not area.is_in_sash and @rng.below(4) == 0 {
+    @sash(area, path)
+  } else {
+    @glaze(area, path, if path.is_empty() { "Inside" } else { "Opening {number_of(path)}" })
+  }
+
+  @contents.push(Span { start, end: @line.size })
 }
 
 fn Model.sash(edit self, area: Area, path: [Text]) {
@@ -184,6 +191,7 @@ fn Model.sash(edit self, area: Area, path: [Text]) {
   is_first = @spot is none
   start = @write("\{").start
   @glaze(inside, path, "Inside sash {number}")
+  @contents.push(Span { start: start + 1, end: @line.size })
   end = @write("}").end
   if is_first and not fits { @spot = Span { start, end } }
 }
@@ -464,6 +472,53 @@ test "the carets are under the spot of an impossible size" {
 
     panic("the window was accepted")
   }
+}
+
+// Does just what the error for a division with one opening says, by its words and its spot.
+fn as_advised(line: Str) -> Text {
+  _ = parse(line) catch problem {
+    (start, end) = (problem.span.start, problem.span.end)
+    inside = line[start + 1..end - 1]
+    kept = match problem.message.trim_prefix("a division needs at least two openings: ") {
+      "for one pane, leave out the brackets and what's in them" => ""
+      "leave out these brackets and the opening's size, and keep its sash" =>
+        enclosed(inside, '{', '}')
+      "leave out these brackets and the opening's size, and keep its division" =>
+        enclosed(inside, '[', ']')
+      else => panic("the advice isn't known: {problem.message}")
+    }
+
+    return "{line[..start]}{kept}{line[end..]}"
+  }
+
+  panic("the line was accepted")
+}
+
+// Returns all from the first `open` to the last `close`.
+fn enclosed(text: Str, open: u8, close: u8) -> Str {
+  start = text.bytes.find(open) else panic("there's no such thing to keep")
+  end = text.bytes.find_last(close) else panic("it's closed")
+  text[start..end + 1]
+}
+
+fn without_blanks(line: Str) -> Text { line.words().list().join("") }
+
+test "wherever brackets hold one opening, doing as the error says gives back the window" {
+  has_sashes = each(false, true)
+  var kinds = Set<u8?>()
+  for seed in 0..50 {
+    model = made_up(seed, has_sashes)
+    for Span { start, end } in model.contents {
+      (before, held, after) = (model.line[..start], model.line[start..end], model.line[end..])
+      size = ["*", "2*", " 500 "][start % 3]
+      once = as_advised("{before}[{size}{held}]{after}")
+      twice = as_advised(as_advised("{before}[*[{size}{held}] ]{after}"))
+      for line in [once, twice] { expect without_blanks(line) == without_blanks(model.line) }
+      kinds.add(held.trim().get(0))
+    }
+  }
+
+  expect kinds.has(none) and kinds.has('[') and kinds.has('{') == has_sashes
 }
 
 test "a damaged line gives a report or points to a spot" (
