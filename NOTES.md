@@ -19,12 +19,14 @@ None.
 13. A window without a step prints exactly as it did before there were steps.
 14. Every listed pane can be set with at least 1 mm of room at each edge whose clearance isn't 0.
 15. Every listed pane, set with its full clearance at any one edge, laps at least 1 mm into the opposite rebate.
+16. Doing what the error for a division with one opening says never loses a sash or a bar.
 
 ## Other rules
 - Only the first mistake that's found is reported, and the whole line is parsed before any division is added up or any sash is fitted. Glass is rounded last, in the list's order and width before height.
 - A setting that nothing uses, such as `transom` in a window with no transoms or `gap` in one with no sashes, is checked for its syntax alone. So a line that has lost its whole division is listed as one big pane.
 - There's no smallest pane, so long as every visible opening is at least 1 mm each way.
 - If one edge's own rebate is too small for the clearance that it inherits, the error points to the clearance.
+- The error for a division with one opening points to all of that division, and to the innermost if there are several around one another. It says to keep the opening's sash, divided or not, or else its division. If there's neither, it says to leave out the brackets and what's in them.
 - The carets are under all of a sash that doesn't fit its opening. They're under just its `{` if it lacks a setting or is inside another sash, since that's found before the rest of it is read.
 - A sash doesn't count toward the 1000 levels that divisions may have, and the divisions inside it do.
 - Standard input is read only if there's no argument, and then to its end, so a typed line needs Ctrl-D. It holds one window: a byte-order mark and trailing blank lines are ignored, and a second line is an error.

@@ -212,11 +212,22 @@ fn parse_division(edit tokens: Tokens, settings: Settings, holder: Holder) -> Di
   Division {
     axis: axis else fail Problem {
       span,
-      message: "a division needs at least two openings: for one pane, leave out the brackets and what's in them",
+      message: "a division needs at least two openings: {advice_for_one(openings[0].contents)}",
     },
     openings,
     bars,
     span,
+  }
+}
+
+// Says how to write a division's only opening without it. A sash's division stays with the sash.
+fn advice_for_one(held: Contents) -> Str {
+  if held.sash is not none {
+    "leave out these brackets and the opening's size, and keep its sash"
+  } else if held.division is not none {
+    "leave out these brackets and the opening's size, and keep its division"
+  } else {
+    "for one pane, leave out the brackets and what's in them"
   }
 }
 
