@@ -156,6 +156,13 @@ An error points to a sash, from its `{`, if:
 
 The exit code is 0 for a cutting list, 1 for a mistake in the line, 2 for wrong arguments or unreadable input, and 3 if the output couldn't be written.
 
+## What to check before you order
+
+These three are no error and give no warning, so a slip can still waste glass:
+- **A setting that nothing uses is no error,** so that you can reuse the settings for a whole job. That goes for `sash` with no braces too. A line that has lost its braces lists fixed glass, and one that has lost its division lists one big pane.
+- **There's no smallest pane,** so long as it shows 1 mm each way. `[2 | *]` has a 2 mm opening, where `[2* | *]` has a double share.
+- **Each pane is rounded by itself,** so equal shares may be cut a step apart. Made 1803 wide, the three lights under Steps are cut 555, 550 and 550.
+
 ## What's proved, and what's tested
 
 These rules are proved for every line, so long as the program finishes. That it never crashes isn't proved: indexes and overflow are checked as it runs.
@@ -165,7 +172,7 @@ These rules are proved for every line, so long as the program finishes. That it 
 - **Sums.** At every depth, openings and bars cover exactly the space that they divide, and the frame and its inside add up to the outside size. A sash's members, bars and openings add up to the sash.
 - **Sizes.** A fixed opening gets exactly its size, and a share is less than 1 mm from its exact proportion. Leftover millimeters go by the rule above, ties included. So no share gets more than one with a larger weight, or than an equal one that's written before it.
 - **Acceptance.** A window that has been read is refused only if its sizes don't add up, an opening is left with less than 1 mm either way, a sash's member doesn't lie partly in its rebate and partly out of it, or rounded glass doesn't fit. Each of those is always refused.
-- **Fit.** Every pane's glass laps at least 1 mm into the rebate on all four edges, stays inside the frame, and touches no other pane. Rounded glass *can be placed* so that it does, but it may have no clearance left, or be held only when it's packed into just the right position.
+- **Fit.** Every pane's glass laps at least 1 mm into the rebate on all four edges, stays inside the frame, and touches no other pane. Rounded or not, it can be set so that it does, with at least 1 mm of room at each edge whose clearance isn't 0. Set with its full clearance at any one edge, it laps at least 1 mm into the opposite rebate.
 - **Sashes.** A sash's outside is its opening plus the rebate, minus the gap, at each edge. It laps into the rebate on all four edges, stays inside the frame, holds its own glass within it, and touches no other sash and no other glass. None is inside another.
 - **Around a sash.** Putting a sash in an opening changes neither that opening nor any size or position outside it, so long as the window can be made both ways.
 - **Steps.** With a step, the heading names it, and every cut size is the nearest multiple of it, or the lower one on a tie. Once the line has been read, the step changes no other figure. A step of 1 never makes glass too big or too small.
@@ -180,7 +187,8 @@ Where the proofs stop, and what's only tested:
 - **That the error for a missing `sash` or `gap`, or for a sash inside another, is on that sash's `{`.**
 - **That adding `step` to a line doesn't change how the rest of it is read.** A test compares the reports with and without it.
 - **That the error for `step=0` is on the 0.** As with a profile, only the parser's passing it on isn't proved.
-- **The errors' words,** and that the carets line up under the spot.
+- **That doing what the error for a division with one opening says never loses a sash or a bar.** A test puts needless brackets at every depth of 100 made-up windows, follows the advice, and gets each window back.
+- **The errors' words and figures,** such as the limit that rounded glass is beyond, and that the carets line up under the spot.
 - **Telling the window from `--help`** or from too many arguments, and that nesting is refused beyond 1000 deep and no sooner.
 
-A plain model also checks the whole report, or the error's spot, on 1000 made-up windows without sashes and 1000 that may have them. It checks the cutting list or the spot on as many again with a step. A script tries the largest numbers, 200,000 panes, as many sashes, and the deepest nesting. The claims on reading use src/grammar.stet, which has to change whenever the grammar above does.
+A plain model also checks the whole report, or the error's spot, on 1000 made-up windows without sashes and 1000 that may have them. It checks the cutting list, or the spot and any limit for rounding, on as many again with a step. A script tries the largest numbers, 200,000 panes, as many sashes, and the deepest nesting. The claims on reading use src/grammar.stet, which has to change whenever the grammar above does.
