@@ -41,6 +41,7 @@ spec fn reaches_across(extent: Extent, cut: Int) -> Bool {
     and extent.recess_end() - extent.after.clearance - cut < extent.start
 }
 
+// Whether glass that's `cut` long goes in, and is then held. Every listed size has to meet this.
 pub spec fn can_hold(extent: Extent, cut: Int) -> Bool {
   can_set(extent, cut) and reaches_across(extent, cut)
 }
