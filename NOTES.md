@@ -1,25 +1,17 @@
 # Notes
 
-## Open questions
-None.
-
 ## Rules that must always hold
-1. Openings and bars add up exactly to the space they divide, in whole millimeters.
+1. Openings and bars add up exactly to the space they divide, in whole millimeters. So do a sash's members, bars and openings to their sash.
 2. An opening with a fixed size gets exactly that size, and a share is less than 1 mm from its exact proportion.
 3. Leftover millimeters go to the shares that lost the most in rounding down, and on a tie to the one that's written first.
-4. A pane is its visible opening plus the rebate, minus the clearance, at each edge. In a sash, those are the sash's own members' and bars'. With a step, that size is then rounded to the nearest multiple of it, and down if it's exactly halfway.
-5. The glass fits: every pane is held on all four edges, stays inside the frame, and touches no other pane. That goes for rounded glass too. If the nearest multiple doesn't fit, the window is refused, and the multiple on the other side is never listed.
+4. A pane is its visible opening plus the rebate, minus the clearance, at each edge. In a sash, those are the sash's own members' and bars'. With a step, every cut size is then rounded to the nearest multiple of it, and down if it's exactly halfway.
+5. The glass fits, rounded or not. Every listed pane is held on all four edges, stays inside the frame and within its sash if it has one, and touches no other pane. It can be set with at least 1 mm of room at each edge whose clearance isn't 0. Set with its full clearance at any one edge, it laps at least 1 mm into the opposite rebate. If the nearest multiple of a step doesn't fit, the window is refused, and the multiple on the other side is never listed.
 6. Bad syntax or impossible dimensions give an error that points to the spot, and no cutting list.
 7. A sash's outside is its opening plus the rebate, minus the gap, at each edge.
 8. Every sash fits: it laps into the rebate on all four edges, stays inside the frame, and touches no other sash and no pane but its own.
 9. Putting a sash in an opening changes no size or position outside that opening.
-10. Members, bars and openings add up exactly to their sash, and its glass is held on all four edges, within the sash.
-11. With a step, every cut size in the list is a multiple of it.
-12. A step changes no figure in the tables but the cut sizes.
-13. A window without a step prints exactly as it did before there were steps.
-14. Every listed pane can be set with at least 1 mm of room at each edge whose clearance isn't 0.
-15. Every listed pane, set with its full clearance at any one edge, laps at least 1 mm into the opposite rebate.
-16. Doing what the error for a division with one opening says never loses a sash or a bar.
+10. A step changes no figure in the tables but the cut sizes.
+11. Doing what the error for a division with one opening says never loses a sash or a bar.
 
 ## Other rules
 - Only the first mistake that's found is reported, and the whole line is parsed before any division is added up or any sash is fitted. Glass is rounded last, in the list's order and width before height.
