@@ -494,3 +494,109 @@ test "the advice for a division with one opening keeps its sash or its division"
     )
   })
 }
+
+test "shares of 4, 2 and 1" with scenarios {
+  stdout = """
+    Cutting list (mm)
+    Pane  Cut width  Cut height  Visible width  Visible height  Left  Top
+    1           589        1098            571            1080    60   60
+    2           304        1098            286            1080   671   60
+    3           161        1098            143            1080   997   60
+
+    Sums (mm, with the frame and bars in parentheses)
+    Outside  width   1200 =  (60) + 1080 + (60)
+    Outside  height  1200 =  (60) + 1080 + (60)
+    Inside   width   1080 =  571 + (40) + 286 + (40) + 143
+
+    """
+  expect_printed("1200x1200 frame=60 mullion=40 rebate=12 clearance=3 [4* | 2* | *]", stdout)
+}
+
+test "settings that nothing uses are no error, and nor is a tiny pane" with scenarios {
+  stdout = """
+    Cutting list (mm)
+    Pane  Cut width  Cut height  Visible width  Visible height  Left  Top
+    1            20        1098              2            1080    60   60
+    2          1056        1098           1038            1080   102   60
+
+    Sums (mm, with the frame and bars in parentheses)
+    Outside  width   1200 =  (60) + 1080 + (60)
+    Outside  height  1200 =  (60) + 1080 + (60)
+    Inside   width   1080 =  2 + (40) + 1038
+
+    """
+  expect_printed(
+    "1200x1200 frame=60 mullion=40 rebate=12 clearance=3 sash=0 bar=2r0 gap=99 [2 | *]",
+    stdout,
+  )
+}
+
+test "a sash may have no gap" with scenarios {
+  stdout = """
+    Cutting list (mm)
+    Pane  Cut width  Cut height  Visible width  Visible height  Left  Top
+    1           426         726            408             708    96   96
+
+    Sashes (mm)
+    Sash  Outside width  Outside height  Opening width  Opening height  Left  Top
+    1               504             804            480             780    60   60
+
+    Sums (mm, with the frame and bars in parentheses)
+    Outside  width   600 =  (60) + 480 + (60)
+    Outside  height  900 =  (60) + 780 + (60)
+    Sash 1   width   504 =  (48) + 408 + (48)
+    Sash 1   height  804 =  (48) + 708 + (48)
+
+    """
+  expect_printed(`600x900 frame=60 rebate=12 clearance=3 sash=48r10c1 gap=0 {}`, stdout)
+}
+
+test "input may have a byte-order mark and blank lines at its end" with scenarios {
+  stdout = """
+    Cutting list (mm)
+    Pane  Cut width  Cut height  Visible width  Visible height  Left  Top
+    1           447         512            435             500    50   50
+    2           448         512            436             500   515   50
+
+    Sums (mm, with the frame and bars in parentheses)
+    Outside  width   1001 =  (50) + 901 + (50)
+    Outside  height   600 =  (50) + 500 + (50)
+    Inside   width    901 =  435 + (30) + 436
+
+    """
+  line = "1001x600 left=50r9c3 right=50r9c3 head=50r9c3 sill=50r9c3 [435 |(30r9c3) 436]"
+  with_tool(() => {
+    expect run_command("", input: "\u{feff}{line}\r\n\r\n") == CommandResult { stdout }
+  })
+}
+
+test "a mistake in a setting gives no cutting list" with scenarios {
+  with_tool(() => {
+    expect_refused(
+      "1200x1200 frame=60 left=60r3 rebate=12 clearance=3",
+      "glasscut: column 50: the left side's clearance of 3 mm must be less than its rebate of 3 mm, or nothing holds the glass",
+    )
+    expect_refused(
+      "600x900 frame=60 rebate=12 clearance=3 Gap=2",
+      `glasscut: column 40: "Gap" isn't a setting: use frame, left, right, head, sill, mullion, transom, sash, bottomrail, bar, rebate, clearance, gap or step`,
+    )
+  })
+}
+
+test "sizes are added up before any glass is rounded" with scenarios {
+  with_tool(() => {
+    expect_refused(
+      "1008x1008 frame=60 mullion=40 transom=40 rebate=6 clearance=2 step=10 [* | * [2000 -- *]]",
+      "glasscut: column 78: the height here is 888 mm, and the transoms and fixed sizes take 2040 mm: 1152 mm too much",
+    )
+  })
+}
+
+test "the whole line is parsed before any sash is fitted" with scenarios {
+  with_tool(() => {
+    expect_refused(
+      `1200x1200 frame=60 mullion=40 rebate=12 clearance=3 sash=48 gap=2 [76 {} | * |]`,
+      `glasscut: column 79: expected a size such as 500, or a share such as * or 2*, but found "]"`,
+    )
+  })
+}
