@@ -5,59 +5,22 @@ import ./grammar {
   has_setting, has_whole_number, is_bar_at, is_division_at, is_opening, is_setting_at, next_setting,
   says, says_a_window, setting_starts, settings_end, word_at,
 }
-import ./settings { Member, Section, Settings }
+import ./settings { Measure, Member, Section, Settings }
 import ./window { Contents, Division, Window }
-
-// Whether the two have the same numbers, in whatever order they were added.
-spec fn agree(one: Settings, other: Settings) -> Bool {
-  one.rebate == other.rebate
-    and one.clearance == other.clearance
-    and one.gap == other.gap
-    and one.step == other.step
-    and every member: Member { one.sections.get(member) == other.sections.get(member) }
-}
 
 // A line's settings can only be read in one way.
 proof fn settings_agree(line: [u8], starts: [Int], one: Settings, other: Settings) {
   require are_settings_at(line, starts, one), are_settings_at(line, starts, other)
-  claim agree(one, other)
+  claim one == other
 
-  prove has_setting(one, "rebate") == has_setting(other, "rebate")
-  prove has_setting(one, "clearance") == has_setting(other, "clearance")
-  prove has_setting(one, "gap") == has_setting(other, "gap")
-  prove has_setting(one, "step") == has_setting(other, "step")
-  prove every member: Member { one.sections.get(member) == other.sections.get(member) } by {
-    member_agrees(line, starts, one, other, member)
+  prove every member: Member { one.section(member) == other.section(member) } by {
+    prove has_setting(one, member.name) == (one.section(member) is not none)
+    prove has_setting(other, member.name) == (other.section(member) is not none)
   }
-}
 
-proof fn member_agrees(line: [u8], starts: [Int], one: Settings, other: Settings, member: Member) {
-  require are_settings_at(line, starts, one), are_settings_at(line, starts, other)
-  claim if one.sections.has(member) { one.sections.get(member) == other.sections.get(member) }
-
-  prove has_setting(one, member.name) == one.sections.has(member)
-}
-
-proof fn contents_agree(
-  line: [u8],
-  at: Int,
-  written: Contents,
-  one: Settings,
-  other: Settings,
-  around: Holder,
-) {
-  require agree(one, other), are_contents_at(line, at, written, one, around)
-  claim are_contents_at(line, at, written, other, around)
-
-  spec holder = written.holder(around)
-  if written.division is some(division) {
-    prove every opening in division.openings { is_opening(line, opening, other, holder) } by {
-      contents_agree(line, blanks_end(line, opening.span.end), opening.contents, one, other, holder)
-    }
-
-    prove every own: Section? {
-      one.for_bar(division.axis, holder, own) == other.for_bar(division.axis, holder, own)
-    }
+  prove every measure: Measure { one.measure(measure) == other.measure(measure) } by {
+    prove has_setting(one, measure.name) == (one.measure(measure) is not none)
+    prove has_setting(other, measure.name) == (other.measure(measure) is not none)
   }
 }
 
@@ -133,7 +96,6 @@ pub proof fn says_with(line: [u8], read: Settings) {
   } by {
     prove blanks_end(line, window.down.span.end) == first
     settings_agree(line, setting_starts(line, first), settings, read)
-    contents_agree(line, settings_end(line, first), window.contents, settings, read, :frame)
   }
 }
 

@@ -2,7 +2,7 @@
 // parser. Each `at` is a position in the line.
 import ./geometry { Axis, Holder, Profile }
 import ./problem { Span }
-import ./settings { Member, Section, Settings }
+import ./settings { Measure, Member, Section, Settings }
 import ./sizing { Sizing }
 import ./tokens { Number }
 import ./window { Contents, Division, Opening, Outline, Window }
@@ -72,8 +72,7 @@ spec fn value_start(line: [u8], at: Int) -> Int { blanks_end(line, equals_sign(l
 
 pub spec fn next_setting(line: [u8], at: Int) -> Int {
   value = value_start(line, at)
-  name = word_at(line, at)
-  is_number = name == "rebate" or name == "clearance" or name == "gap" or name == "step"
+  is_number = measure_named(word_at(line, at)) is not none
   blanks_end(line, if is_number { digits_end(line, value) } else { section_end(line, value) })
 }
 
@@ -94,24 +93,12 @@ pub spec fn settings_end(line: [u8], at: Int) -> Int {
 pub spec fn is_setting_at(line: [u8], at: Int, settings: Settings) -> Bool {
   (name, value) = (word_at(line, at), value_start(line, at))
   if not appears_at(line, "=", equals_sign(line, at)) { return false }
-  if name == "rebate" {
-    return settings.rebate is some(rebate) and is_number_at(line, value, rebate)
-  }
-
-  if name == "clearance" {
-    return settings.clearance is some(clearance) and is_number_at(line, value, clearance)
-  }
-
-  if name == "gap" {
-    return settings.gap is some(gap) and is_number_at(line, value, gap)
-  }
-
-  if name == "step" {
-    return settings.step is some(step) and is_number_at(line, value, step)
+  if measure_named(name) is some(measure) {
+    return settings.measure(measure) is some(number) and is_number_at(line, value, number)
   }
 
   member_named(name) is some(member)
-    and settings.sections.get(member) is some(section)
+    and settings.section(member) is some(section)
     and is_section_at(line, value, section)
 }
 
@@ -119,12 +106,18 @@ spec fn member_named(name: [u8]) -> Member? {
   Member.all.first_where(member => member.name == name)
 }
 
+// These are spelled out, and not taken from the parser's table, so that a slip there is caught.
+spec fn measure_named(name: [u8]) -> Measure? {
+  if name == "rebate" { return :rebate }
+  if name == "clearance" { return :clearance }
+  if name == "gap" { return :gap }
+  if name == "step" { return :step }
+  none
+}
+
 pub spec fn has_setting(settings: Settings, name: [u8]) -> Bool {
-  if name == "rebate" { return settings.rebate is not none }
-  if name == "clearance" { return settings.clearance is not none }
-  if name == "gap" { return settings.gap is not none }
-  if name == "step" { return settings.step is not none }
-  member_named(name) is some(member) and settings.sections.has(member)
+  if measure_named(name) is some(measure) { return settings.measure(measure) is not none }
+  member_named(name) is some(member) and settings.section(member) is not none
 }
 
 // Whether `settings` has each of the settings that are written at `starts`, and no others.

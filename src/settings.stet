@@ -43,6 +43,7 @@ pub fn read_section(edit tokens: Tokens) -> Section {
   Section { width, rebate, clearance }
 }
 
+// The settings that are a profile.
 pub table Member | noun: Str {
   frame          | "frame"
   left           | "left side"
@@ -56,21 +57,28 @@ pub table Member | noun: Str {
   bar            | "bar"
 }
 
-pub type Settings {
-  pub readonly sections: Map<Member, Section>,
-  pub readonly rebate: Number?,
-  pub readonly clearance: Number?,
-  pub readonly gap: Number?,
-  pub readonly step: Number?,
+// The settings that are a plain number.
+pub table Measure | noun: Str {
+  rebate          | "a rebate"
+  clearance       | "a clearance"
+  gap             | "a gap"
+  step            | "a step"
 }
+
+// Each setting has a place, in the order of its table, which is none unless the line sets it.
+pub type Settings {
+  pub readonly sections: [Section?; Member.all.size],
+  pub readonly measures: [Number?; Measure.all.size],
+}
+
+pub fn Settings.section(self, member: Member) -> Section? { @sections[Int(member)] }
+
+pub fn Settings.measure(self, measure: Measure) -> Number? { @measures[Int(measure)] }
 
 // Whether every number has a spot in `line` for an error to point to.
 pub spec fn Settings.is_in(self, line: [u8]) -> Bool {
-  is_any_in(@rebate, line)
-    and is_any_in(@clearance, line)
-    and is_any_in(@gap, line)
-    and is_any_in(@step, line)
-    and every _, section in @sections { section.is_in(line) }
+  (every section in @sections { section?.is_in(line) else true })
+    and every number in @measures { is_any_in(number, line) }
 }
 
 // Reads settings until something other than a word comes next.
@@ -93,7 +101,7 @@ pub fn read_settings(edit tokens: Tokens) -> Settings {
     }
   }
 
-  var settings = Settings { sections: Map(), rebate: none, clearance: none, gap: none, step: none }
+  var settings = Settings { sections: [none; Member.all.size], measures: [none; Measure.all.size] }
   var seen = Set<Text>()
   spec var done: [Int] = []  // where each setting so far starts
   loop {
@@ -175,26 +183,19 @@ fn Settings.read_value(edit self, edit tokens: Tokens, name: Str, span: Span) {
 
   if Member.from_name(name) is some(member) {
     expect_equals_sign(edit tokens)
-    @sections[member] = read_section(edit tokens)
-  } else if name == "rebate" {
+    @sections[Int(member)] = read_section(edit tokens)
+  } else if Measure.from_name(name) is some(measure) {
     expect_equals_sign(edit tokens)
-    @rebate = tokens.number("a rebate")
-  } else if name == "clearance" {
-    expect_equals_sign(edit tokens)
-    @clearance = tokens.number("a clearance")
-  } else if name == "gap" {
-    expect_equals_sign(edit tokens)
-    @gap = tokens.number("a gap")
-  } else if name == "step" {
-    expect_equals_sign(edit tokens)
-    @step = tokens.number("a step")
+    @measures[Int(measure)] = tokens.number(measure.noun)
   } else {
-    members = Member.all.map(member => member.name).join(", ")
-    fail Problem {
-      span,
-      message: "\"{name}\" isn't a setting: use {members}, rebate, clearance, gap or step",
-    }
+    fail Problem { span, message: "\"{name}\" isn't a setting: use {setting_names()}" }
   }
+}
+
+fn setting_names() -> Text {
+  names = Member.all.map(member => member.name) + Measure.all.map(measure => measure.name)
+  last = names.size - 1
+  "{names[..last].join(", ")} or {names[last]}"
 }
 
 fn expect_equals_sign(edit tokens: Tokens) {
@@ -207,34 +208,40 @@ fn expect_equals_sign(edit tokens: Tokens) {
 pub spec data Applied { width: Number?, rebate: Number?, clearance: Number?, rebate_count: Int }
 
 pub spec fn Settings.for_side(self, side: Member) -> Applied {
-  @applied(@sections.get(side), @sections.get(:frame), 1)
+  @applied(@section(side), @section(:frame), 1)
 }
 
 pub spec fn Settings.for_bar(self, axis: Axis, holder: Holder, own: Section?) -> Applied {
-  if holder is :sash { return @applied(own, @sections.get(:bar), 2) }
-  @applied(own, @sections.get(if axis is :across { :mullion } else { :transom }), 2)
+  if holder is :sash { return @applied(own, @section(:bar), 2) }
+  @applied(own, @section(if axis is :across { :mullion } else { :transom }), 2)
 }
 
-pub spec fn Settings.for_sash(self) -> Applied { @applied(none, @sections.get(:sash), 1) }
+pub spec fn Settings.for_sash(self) -> Applied { @applied(none, @section(:sash), 1) }
 
 pub spec fn Settings.for_bottom_rail(self) -> Applied {
-  @applied(@sections.get(:bottomrail), @sections.get(:sash), 1)
+  @applied(@section(:bottomrail), @section(:sash), 1)
 }
 
 pub spec fn Settings.gives_sash(self, sash: Sash) -> Bool {
   @for_sash().gives(sash.member)
     and @for_bottom_rail().gives(sash.bottom_rail)
-    and @gap?.value == sash.gap
+    and @measure(:gap)?.value == sash.gap
 }
 
 pub spec fn Settings.gives_step(self, step: Step?) -> Bool {
-  written = @step else return step is none
+  written = @measure(:step) else return step is none
   step is some(given) and given.size == written.value and given.span == written.span
 }
 
 // An edge's own number comes first, then its kind's, and then the window's.
 spec fn Settings.applied(self, own: Section?, kind: Section?, rebate_count: Int) -> Applied {
-  var applied = Applied { width: none, rebate: @rebate, clearance: @clearance, rebate_count }
+  var applied = Applied {
+    width: none,
+    rebate: @measure(:rebate),
+    clearance: @measure(:clearance),
+    rebate_count,
+  }
+
   if kind is some(section) { applied = applied.overridden_by(section) }
   if own is some(section) { applied = applied.overridden_by(section) }
   applied
@@ -277,7 +284,7 @@ pub fn Settings.side(self, side: Member, needed_at: Span) -> Profile {
   claim if applied.holds_glass() { succeeds and applied.gives(result) } else { fails }
   claim if fails problem { applied.marks_fault(problem.span, needed_at) }
 
-  own = @sections.get(side)
+  own = @section(side)
   @profile(own, :frame, if own is none { "frame" } else { side.noun }, needed_at)
 }
 
@@ -299,43 +306,45 @@ table bar_along(axis: Axis, holder: Holder) -> Member {
 // Returns the sash that's written at `span`, which is the spot to point to if a setting is missing.
 pub fn Settings.sash(self, span: Span) -> Sash {
   claim succeeds
-    == (@for_sash().holds_glass() and @for_bottom_rail().holds_glass() and @gap is not none)
+    == (@for_sash().holds_glass()
+      and @for_bottom_rail().holds_glass()
+      and @measure(:gap) is not none)
   claim if succeeds { @gives_sash(result) and result.span == span }
   claim if fails problem {
     @for_sash().marks_fault(problem.span, span)
       or @for_bottom_rail().marks_fault(problem.span, span)
-      or (@gap is none and problem.span == span)
+      or (@measure(:gap) is none and problem.span == span)
   }
 
   member = @profile(none, :sash, "sash", span)
-  bottom_rail = @profile(@sections.get(:bottomrail), :sash, Member.bottomrail.noun, span)
-  gap = @gap else fail missing("gap", "sash", "gap", span)
+  bottom_rail = @profile(@section(:bottomrail), :sash, Member.bottomrail.noun, span)
+  gap = @measure(:gap) else fail missing("gap", "sash", "gap", span)
   Sash { member, bottom_rail, gap: gap.value, span }
 }
 
 pub fn Settings.cutting_step(self) -> Step? {
-  claim if @step is some(written) and written.value == 0 {
+  claim if @measure(:step) is some(written) and written.value == 0 {
     fails problem and problem.span == written.span
   } else {
     succeeds and @gives_step(result)
   }
 
-  number = try @step
-  Step { size: number.positive("a step"), span: number.span }
+  number = try @measure(:step)
+  Step { size: number.positive(Measure.step.noun), span: number.span }
 }
 
 // Each number comes from `own`, or else from the setting for `kind`, or else from the one for the
 // whole window. There are no default values, since a guess would cut the glass wrong.
 fn Settings.profile(self, own: Section?, kind: Member, name: Str, needed_at: Span) -> Profile {
-  usual = @sections.get(kind)
+  usual = @section(kind)
   width = own?.width else usual?.width else fail missing("width", name, kind.name, needed_at)
   rebate = own?.rebate
     else usual?.rebate
-    else @rebate
+    else @measure(:rebate)
     else fail missing("rebate", name, "rebate", width.span)
   clearance = own?.clearance
     else usual?.clearance
-    else @clearance
+    else @measure(:clearance)
     else fail missing("clearance", name, "clearance", width.span)
 
   depth = rebate.positive("a rebate")
