@@ -191,4 +191,4 @@ Where the proofs stop, and what's only tested:
 - **The errors' words and figures,** such as the limit that rounded glass is beyond, and that the carets line up under the spot.
 - **Telling the window from `--help`** or from too many arguments, and that nesting is refused beyond 1000 deep and no sooner.
 
-A plain model also checks the whole report, or the error's spot, on 1000 made-up windows without sashes and 1000 that may have them. It checks the cutting list, or the spot and any limit for rounding, on as many again with a step. A script tries the largest numbers, 200,000 panes, as many sashes, and the deepest nesting. The claims on reading use src/grammar.stet, which has to change whenever the grammar above does.
+A plain model also checks the whole report, or the error's spot, on 1000 made-up windows without sashes and 1000 that may have them. It checks the cutting list, or the spot and any limit for rounding, on as many again with a step. A script tries the largest numbers, 200,000 panes, as many sashes, and the deepest nesting. The claims on reading use src/spec/grammar.stet, which has to change whenever the grammar above does.

@@ -3,7 +3,7 @@ import ./geometry { Axis, Cell, Extent, Holder }
 import ./problem { Problem, Span }
 import ./sash { fit_sash, is_inside_of, laps_into }
 import ./sizing { Length, adds_up, fits }
-import ./space { Space, space_inside, space_of }
+import ./spec/space { Space, space_inside, space_of }
 import ./split { is_as_asked, marks_misfit, split, tiles }
 import ./window { Contents, Division, Outline, Window }
 

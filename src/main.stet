@@ -5,11 +5,11 @@ import cli
 import io
 import system
 import ./layout { Layout, lay_out }
-import ./nesting { has_nested_sash, no_sash_is_nested }
 import ./notation { parse }
 import ./problem { Problem }
+import ./proofs/nesting { has_nested_sash, no_sash_is_nested }
+import ./proofs/spots { spots_are_in_line }
 import ./report { report }
-import ./spots { spots_are_in_line }
 import ./window { Step }
 
 // Prints the glass cutting sizes for a window, in millimeters. For example:

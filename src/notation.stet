@@ -1,13 +1,13 @@
 // Parses one line of the notation. README.md has the grammar.
-import ./acceptance { bar_follows, goes_on, says_with, window_has_head }
 import ./geometry { Axis, Bar, Holder }
-import ./grammar {
+import ./problem { Problem, Span }
+import ./proofs/acceptance { bar_follows, goes_on, says_with, window_has_head }
+import ./settings { Section, Settings, read_section, read_settings }
+import ./sizing { Sizing }
+import ./spec/grammar {
   after_contents, after_opening, are_contents_at, blanks_end, is_bar_at, is_division_at, is_opening,
   is_section_at, is_sizing_at, next_after, says, says_a_window, section_end,
 }
-import ./problem { Problem, Span }
-import ./settings { Section, Settings, read_section, read_settings }
-import ./sizing { Sizing }
 import ./tokens { Number, Tokens }
 import ./window { Contents, Division, Opening, Outline, Sash, Window }
 

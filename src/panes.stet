@@ -1,7 +1,7 @@
 // Lists the panes and the sashes of a layout, and shows that the glass fits together.
-import ./area { glass_of, recess_of }
 import ./geometry { Cell, Extent }
 import ./layout { Divided, Layout, covers }
+import ./spec/area { glass_of, recess_of }
 import ./split { tiles }
 
 // `number` is the pane's place in each division, from the outermost in, as in "2.1".

@@ -2,7 +2,7 @@
 import ./geometry { Axis, Cell, Extent, Profile }
 import ./problem { Problem }
 import ./sizing { Length }
-import ./space { space_of }
+import ./spec/space { space_of }
 import ./window { Sash }
 
 // Whether `inside` has the members of `sash`, and they end a gap short of the back of each rebate.

@@ -1,11 +1,11 @@
 // The widths, rebates and clearances at the start of the line, and the profiles that they make.
-import ./acceptance { set_once, settings_go_on }
 import ./geometry { Axis, Bar, Holder, Profile }
-import ./grammar {
+import ./problem { Problem, Span }
+import ./proofs/acceptance { set_once, settings_go_on }
+import ./spec/grammar {
   are_settings_at, blanks_end, has_setting, is_section_at, is_setting_at, next_setting, section_end,
   setting_starts, settings_end, word_at, word_end,
 }
-import ./problem { Problem, Span }
 import ./tokens { Number, Tokens }
 import ./window { Sash, Step }
 

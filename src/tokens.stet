@@ -1,8 +1,10 @@
 // Reads the notation's words, numbers and marks, and says what it found when one is missing.
 import scan
-import ./grammar { blanks_end, digits_end, has_suffix, has_whole_number, is_number_at, word_end }
 import ./problem { Problem, Span }
 import ./sizing { Length, max_number }
+import ./spec/grammar {
+  blanks_end, digits_end, has_suffix, has_whole_number, is_number_at, word_end,
+}
 
 // A line break isn't a blank, so two windows on two lines can't be read as one.
 const blanks = ascii_set(" \t")

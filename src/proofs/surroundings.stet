@@ -1,8 +1,8 @@
 // Shows that putting a sash in an opening changes no size or position outside that opening.
-import ./geometry { Extent }
-import ./layout { Layout, fills, matches }
-import ./split { tiles }
-import ./window { Contents, Outline, Window }
+import ../geometry { Extent }
+import ../layout { Layout, fills, matches }
+import ../split { tiles }
+import ../window { Contents, Outline, Window }
 
 // Whether the two ask for the same, apart from what's in an opening where either has a sash.
 spec fn ask_the_same(one: Contents, other: Contents) -> Bool {

@@ -1,5 +1,5 @@
 // Compares the parser with README.md's grammar, on every line that's one slip away from a good one.
-import ./notation { parse }
+import ../notation { parse }
 
 // Tries every way to read a line. Each method takes the places where its rule could start, and
 // returns those where it could end. `reached` is the longest start of the line that could go on.

@@ -1,11 +1,11 @@
 // Shows that no sash is laid out inside another. The list of sashes relies on that, since it
 // doesn't look inside one.
-import ./geometry { Holder }
-import ./grammar { are_contents_at, blanks_end, says, settings_end }
-import ./layout { Layout, matches }
-import ./panes { has_sash }
-import ./settings { Settings }
-import ./window { Contents, Window }
+import ../geometry { Holder }
+import ../layout { Layout, matches }
+import ../panes { has_sash }
+import ../settings { Settings }
+import ../spec/grammar { are_contents_at, blanks_end, says, settings_end }
+import ../window { Contents, Window }
 
 pub spec fn has_nested_sash(layout: Layout) -> Bool {
   divided = layout.divided else return false

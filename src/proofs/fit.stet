@@ -1,10 +1,10 @@
 // Shows that every sash fits among the rest of the window, and holds its own glass. Each pane is
 // taken to fill its recess, which covers its glass whether that's rounded or not.
-import ./area { Area, outside_of, recess_of }
-import ./geometry { Cell }
-import ./layout { Divided, Layout, covers }
-import ./panes { part_fits, recesses_rise, sashed, undivided }
-import ./sash { laps_into }
+import ../geometry { Cell }
+import ../layout { Divided, Layout, covers }
+import ../panes { part_fits, recesses_rise, sashed, undivided }
+import ../sash { laps_into }
+import ../spec/area { Area, outside_of, recess_of }
 
 spec fn sash_area(opening: Layout) -> Area { outside_of(opening.glazed()) }
 

@@ -1,11 +1,11 @@
 // Shows that whatever the layout may point to was read from the line.
-import ./geometry { Holder }
-import ./grammar { are_contents_at, blanks_end, says, settings_end }
-import ./layout { marks_fault, marks_impossible }
-import ./problem { Span }
-import ./settings { Settings }
-import ./space { Space, space_inside }
-import ./window { Contents, Window }
+import ../geometry { Holder }
+import ../layout { marks_fault, marks_impossible }
+import ../problem { Span }
+import ../settings { Settings }
+import ../spec/grammar { are_contents_at, blanks_end, says, settings_end }
+import ../spec/space { Space, space_inside }
+import ../window { Contents, Window }
 
 pub proof fn spots_are_in_line(line: [u8], window: Window) {
   require any settings: Settings { says(line, window, settings) }
@@ -46,6 +46,10 @@ proof fn fault_is_in_line(
 
   spec glazed = space.glazed(contents)
   if contents.division is some(division) {
+    // A division's own mistake is on all of it, or on one opening's size.
+    prove division.span.start < division.span.end <= line.size
+    prove every opening in division.openings { opening.span.start < opening.span.end <= line.size }
+
     prove every i, opening in division.openings {
       if marks_fault(spot, glazed.part(division, i), opening.contents) {
         spot.start < spot.end <= line.size

@@ -1,12 +1,12 @@
 // Facts about the grammar that show that the parser accepts every line which says a window.
-import ./geometry { Holder }
-import ./grammar {
+import ../geometry { Holder }
+import ../settings { Measure, Member, Section, Settings }
+import ../spec/grammar {
   after_contents, after_opening, are_contents_at, are_settings_at, blanks_end, digits_end,
   has_setting, has_whole_number, is_bar_at, is_division_at, is_opening, is_setting_at, next_setting,
   says, says_a_window, setting_starts, settings_end, word_at,
 }
-import ./settings { Measure, Member, Section, Settings }
-import ./window { Contents, Division, Window }
+import ../window { Contents, Division, Window }
 
 // A line's settings can only be read in one way.
 proof fn settings_agree(line: [u8], starts: [Int], one: Settings, other: Settings) {

@@ -1,5 +1,5 @@
 // The rectangles that glass, sashes and recesses take up. Only claims use this.
-import ./geometry { Cell }
+import ../geometry { Cell }
 
 pub spec data Area { left: Int, right: Int, top: Int, bottom: Int }
 

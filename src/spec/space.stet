@@ -1,7 +1,7 @@
 // The room that the rules give each opening. Only claims use this.
-import ./geometry { Axis, Cell, Extent, Profile }
-import ./sizing { due_size }
-import ./window { Contents, Division, Outline, Sash, Window }
+import ../geometry { Axis, Cell, Extent, Profile }
+import ../sizing { due_size }
+import ../window { Contents, Division, Outline, Sash, Window }
 
 // An opening along one axis: its visible size, and the rebate at each end.
 pub spec data Stretch { size: Int, before: Int, after: Int }

@@ -1,11 +1,11 @@
 // What a line says, by README.md's grammar. Only claims use this, and it shares no code with the
 // parser. Each `at` is a position in the line.
-import ./geometry { Axis, Holder, Profile }
-import ./problem { Span }
-import ./settings { Measure, Member, Section, Settings }
-import ./sizing { Sizing }
-import ./tokens { Number }
-import ./window { Contents, Division, Opening, Outline, Window }
+import ../geometry { Axis, Holder, Profile }
+import ../problem { Span }
+import ../settings { Measure, Member, Section, Settings }
+import ../sizing { Sizing }
+import ../tokens { Number }
+import ../window { Contents, Division, Opening, Outline, Window }
 
 pub spec fn blanks_end(line: [u8], at: Int) -> Int { run_end(line, at, ascii_set(" \t")) }
 
