@@ -2,6 +2,7 @@
 import ./geometry { Axis, Bar, Holder }
 import ./problem { Problem, Span }
 import ./proofs/acceptance { bar_follows, goes_on, says_with, window_has_head }
+import ./resolve { resolve_bar, resolve_sash, resolve_side, resolve_step }
 import ./settings { Section, Settings, read_section, read_settings }
 import ./sizing { Sizing }
 import ./spec/grammar {
@@ -51,17 +52,17 @@ pub fn parse(line: Str) -> Window {
   Window {
     across: Outline {
       size: width.positive("the window's width"),
-      before: settings.side(:left, size_span),
-      after: settings.side(:right, size_span),
+      before: resolve_side(settings, :left, size_span),
+      after: resolve_side(settings, :right, size_span),
       span: width.span,
     },
     down: Outline {
       size: height.positive("the window's height"),
-      before: settings.side(:head, size_span),
-      after: settings.side(:sill, size_span),
+      before: resolve_side(settings, :head, size_span),
+      after: resolve_side(settings, :sill, size_span),
       span: height.span,
     },
-    step: settings.cutting_step(),
+    step: resolve_step(settings),
     contents,
   }
 }
@@ -93,7 +94,7 @@ fn parse_contents(edit tokens: Tokens, settings: Settings, holder: Holder) -> Co
 
   brace = tokens.last_mark()
   if holder is :sash { fail inside_another_sash(brace) }
-  sash = settings.sash(brace)
+  sash = resolve_sash(settings, brace)
   if tokens.eat_token("\{") { fail inside_another_sash(tokens.last_mark()) }
   division = parse_any_division(edit tokens, settings, :sash)
   if not tokens.eat_token("}") {
@@ -290,7 +291,7 @@ fn parse_bar(
     }
   }
 
-  (axis, settings.bar(axis, holder, parse_own_section(edit tokens), span))
+  (axis, resolve_bar(settings, axis, holder, parse_own_section(edit tokens), span))
 }
 
 fn parse_own_section(edit tokens: Tokens) -> Section? {

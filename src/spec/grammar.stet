@@ -6,6 +6,7 @@ import ../settings { Measure, Member, Section, Settings }
 import ../sizing { Sizing }
 import ../tokens { Number }
 import ../window { Contents, Division, Opening, Outline, Window }
+import ./inheritance { applied_to_bar, applied_to_side, gives_sash, gives_step }
 
 pub spec fn blanks_end(line: [u8], at: Int) -> Int { run_end(line, at, ascii_set(" \t")) }
 
@@ -155,13 +156,13 @@ pub spec fn is_bar_at(
   open = blanks_end(line, at + mark.size)
   if not appears_at(line, mark, at) { return false }
   if not appears_at(line, "(", open) {
-    return next == open and settings.for_bar(axis, holder, none).gives(bar)
+    return next == open and applied_to_bar(settings, axis, holder, none).gives(bar)
   }
 
   start = blanks_end(line, open + 1)
   close = blanks_end(line, section_end(line, start))
   appears_at(line, ")", close) and next == blanks_end(line, close + 1) and any own: Section {
-    is_section_at(line, start, own) and settings.for_bar(axis, holder, own).gives(bar)
+    is_section_at(line, start, own) and applied_to_bar(settings, axis, holder, own).gives(bar)
   }
 }
 
@@ -209,7 +210,7 @@ pub spec fn are_contents_at(
     and sash.span.start == at
     and sash.span.end == close + 1
     and at < close
-    and settings.gives_sash(sash)
+    and gives_sash(settings, sash)
     and is_division_at(line, blanks_end(line, at + 1), written.division, settings, :sash)
 }
 
@@ -259,11 +260,11 @@ pub spec fn says(line: [u8], window: Window, settings: Settings) -> Bool {
     and appears_at(line, "x", times)
     and is_size_at(line, blanks_end(line, times + 1), down)
     and are_settings_at(line, setting_starts(line, first_setting), settings)
-    and settings.for_side(:left).gives(across.before)
-    and settings.for_side(:right).gives(across.after)
-    and settings.for_side(:head).gives(down.before)
-    and settings.for_side(:sill).gives(down.after)
-    and settings.gives_step(step)
+    and applied_to_side(settings, :left).gives(across.before)
+    and applied_to_side(settings, :right).gives(across.after)
+    and applied_to_side(settings, :head).gives(down.before)
+    and applied_to_side(settings, :sill).gives(down.after)
+    and gives_step(settings, step)
     and are_contents_at(line, first_mark, contents, settings, :frame)
     and after_contents(line, first_mark, contents) == line.size
 }

@@ -1,6 +1,7 @@
 // Compares what the parser says of one edge with README.md's rules, for every way that its numbers
 // can be given, inherited, left out or wrong.
 import ./notation { parse }
+import ./tokens { Number }
 
 // A width, a rebate and a clearance.
 type Given = [Int?; 3]
