@@ -22,7 +22,7 @@ fn halves(axis: Axis, second: Contents) -> Contents {
   Contents { division: Division { axis, openings, bars: [bar], span } }
 }
 
-fn Layout.part(self, at: Int) -> Layout { (@divided else panic("it's divided")).parts[at] }
+fn Layout.part(self, at: Int) -> Layout { (@divided else panic("expected a division")).parts[at] }
 
 test "a nested opening has the profiles of whatever is around it" {
   layout = lay_out(square(1000, halves(:across, halves(:down, one_pane))))

@@ -2,6 +2,7 @@
 // from README.md's words, or else the spot of its error. The model calls none of the program's
 // code.
 import random
+import ./helpers { problem_from }
 import ./layout { lay_out }
 import ./notation { parse }
 import ./problem { Problem, Span }
@@ -384,7 +385,8 @@ test "with a step, the cutting list matches the model, and nothing else changes"
     if model.spot is some(spot) {
       expect printed(model.line) fails Problem { span, message }
         and span == spot
-        and (spot != model.step_span or message.ends_with(model.misfit else panic("it has one")))
+        and (spot != model.step_span
+          or message.ends_with(model.misfit else panic("expected a misfit")))
       if spot == model.step_span { misfits += 1 }
       continue
     }
@@ -395,7 +397,7 @@ test "with a step, the cutting list matches the model, and nothing else changes"
     expect lines[2..end] == model.panes
     expect_lined_up(text.lines()[1..end])
 
-    written = model.step_span else panic("it has a step")
+    written = model.step_span else panic("expected a step")
     plain_text = printed(model.line.cut_text("step").0 + model.line[written.end..])
     plain = squeezed(plain_text)
     expect lines[2..end].map(row => opening_in(row)) == plain[2..end].map(row => opening_in(row))
@@ -460,44 +462,36 @@ test "the carets are under the spot of an impossible size" {
   for seed in 0..1000 {
     model = made_up(seed, has_sashes)
     spot = model.spot else continue
-    _ = printed(model.line) catch problem {
-      text = problem.describe(model.line)
-      [_, excerpt, carets] = text.lines() else panic("an error has three lines")
-      marked = excerpt[carets.find_or_end('^')..carets.size]
-      expected = model.line[spot.start..spot.end].replace("\t", " ")
-      is_cut_short = expected.starts_with(marked) and excerpt[carets.size..] == "..."
-      expect marked == expected or is_cut_short
-      continue
-    }
-
-    panic("the window was accepted")
+    text = problem_from(() => printed(model.line)).describe(model.line)
+    [_, excerpt, carets] = text.lines() else panic("expected three lines in the error")
+    marked = excerpt[carets.find_or_end('^')..carets.size]
+    expected = model.line[spot.start..spot.end].replace("\t", " ")
+    is_cut_short = expected.starts_with(marked) and excerpt[carets.size..] == "..."
+    expect marked == expected or is_cut_short
   }
 }
 
 // Does just what the error for a division with one opening says, by its words and its spot.
 fn as_advised(line: Str) -> Text {
-  _ = parse(line) catch problem {
-    (start, end) = (problem.span.start, problem.span.end)
-    inside = line[start + 1..end - 1]
-    kept = match problem.message.trim_prefix("a division needs at least two openings: ") {
-      "for one pane, leave out the brackets and what's in them" => ""
-      "leave out these brackets and the opening's size, and keep its sash" =>
-        enclosed(inside, '{', '}')
-      "leave out these brackets and the opening's size, and keep its division" =>
-        enclosed(inside, '[', ']')
-      else => panic("the advice isn't known: {problem.message}")
-    }
-
-    return "{line[..start]}{kept}{line[end..]}"
+  problem = problem_from(() => parse(line))
+  Span { start, end } = problem.span
+  inside = line[start + 1..end - 1]
+  kept = match problem.message.trim_prefix("a division needs at least two openings: ") {
+    "for one pane, leave out the brackets and what's in them" => ""
+    "leave out these brackets and the opening's size, and keep its sash" =>
+      enclosed(inside, '{', '}')
+    "leave out these brackets and the opening's size, and keep its division" =>
+      enclosed(inside, '[', ']')
+    else => panic("the advice isn't known: {problem.message}")
   }
 
-  panic("the line was accepted")
+  "{line[..start]}{kept}{line[end..]}"
 }
 
 // Returns all from the first `open` to the last `close`.
 fn enclosed(text: Str, open: u8, close: u8) -> Str {
   start = text.bytes.find(open) else panic("there's no such thing to keep")
-  end = text.bytes.find_last(close) else panic("it's closed")
+  end = text.bytes.find_last(close) else panic("what's to be kept is never closed")
   text[start..end + 1]
 }
 

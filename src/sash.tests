@@ -1,3 +1,4 @@
+import ./helpers { problem_from }
 import ./problem { Span }
 
 const span = Span { start: 7, end: 9 }
@@ -18,12 +19,9 @@ fn sash_of(member: Length, bottom_rail: Length, gap: Size) -> Sash {
 }
 
 fn refusal(cell: Cell, sash: Sash) -> Text {
-  _ = fit_sash(cell, sash) catch problem {
-    expect problem.span == span
-    return problem.message
-  }
-
-  panic("the sash was accepted")
+  problem = problem_from(() => fit_sash(cell, sash))
+  expect problem.span == span
+  problem.message
 }
 
 test "a sash reaches into each edge's own rebate, less the gap" {

@@ -1,3 +1,5 @@
+import ./helpers { problem_from }
+
 fn first_number(line: Str) -> Number {
   var tokens = Tokens.new(line)
   _ = tokens.skip_blanks()
@@ -6,8 +8,8 @@ fn first_number(line: Str) -> Number {
 
 // Returns the start, the end and the message of the problem with the line's first number.
 fn refusal(line: Str) -> (Int, Int, Text) {
-  _ = first_number(line) catch e { return (e.span.start, e.span.end, e.message) }
-  panic("the number was accepted")
+  problem = problem_from(() => first_number(line))
+  (problem.span.start, problem.span.end, problem.message)
 }
 
 expect first_number(" \t120x") == Number { value: 120, span: Span { start: 2, end: 5 } }
