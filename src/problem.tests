@@ -1,3 +1,6 @@
+import ./helpers { printed, problem_from }
+import ./model { made_up }
+
 fn described(line: Str, start: Size, end: Size) -> List<Text> {
   Problem { span: Span { start, end }, message: "wrong" }.describe(line)
     .lines()
@@ -24,4 +27,36 @@ test "in a line of any length, the caret is under the spot and nothing wraps" {
 
 test "the carets under a long spot stop where the excerpt does" {
   expect described("a".repeat(500), 0, 500)[2] == "  " + "^".repeat(70)
+}
+
+test "the carets are under the spot of an impossible size" {
+  has_sashes = each(false, true)
+  for seed in 0..1000 {
+    model = made_up(seed, has_sashes)
+    spot = model.spot else continue
+    text = problem_from(() => printed(model.line)).describe(model.line)
+    [_, excerpt, carets] = text.lines() else panic("expected three lines in the error")
+    marked = excerpt[carets.find_or_end('^')..carets.size]
+    expected = model.line[spot.start..spot.end].replace("\t", " ")
+    is_cut_short = expected.starts_with(marked) and excerpt[carets.size..] == "..."
+    expect marked == expected or is_cut_short
+  }
+}
+
+test "a damaged line gives a report or points to a spot" (
+  seed: u8,
+  has_sashes: Bool,
+  has_step: Bool,
+  position: u16,
+  new_byte: u8?,
+) {
+  var bytes = made_up(seed, has_sashes, if has_step { 5 } else { none }).line.into_bytes()
+  at = Int(position) % bytes.size
+  if new_byte is some(byte) { bytes[at] = byte } else { bytes.truncate(at) }
+  line = bytes.utf8_lossy()
+  _ = printed(line) catch problem {
+    expect problem.span.start <= problem.span.end <= line.size
+    expect line[..problem.span.start].is_ascii()
+    problem.describe(line)
+  }
 }

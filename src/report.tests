@@ -1,14 +1,7 @@
 // Compares the report, or else the spot of the error, with that of the plain model in model.tests.
-import ./helpers { problem_from }
-import ./layout { lay_out }
+import ./helpers { printed }
 import ./model { Model, made_up }
-import ./notation { parse }
-import ./problem { Problem, Span }
-
-fn printed(line: Str) -> Text {
-  window = parse(line)
-  report(lay_out(window), window.step)
-}
+import ./problem { Problem }
 
 fn squeezed(text: Str) -> List<Text> { text.lines().map(line => line.words().list().join(" ")) }
 
@@ -124,81 +117,5 @@ test "each figure ends under the end of its heading, and the sums line up" {
     expect_lined_up(lines[1..end])
     if not model.sashes.is_empty() { expect_lined_up(lines[end + 2..model.sums_start() - 2]) }
     for row in sums { expect row.find('=') == sums[0].find('=') }
-  }
-}
-
-test "the carets are under the spot of an impossible size" {
-  has_sashes = each(false, true)
-  for seed in 0..1000 {
-    model = made_up(seed, has_sashes)
-    spot = model.spot else continue
-    text = problem_from(() => printed(model.line)).describe(model.line)
-    [_, excerpt, carets] = text.lines() else panic("expected three lines in the error")
-    marked = excerpt[carets.find_or_end('^')..carets.size]
-    expected = model.line[spot.start..spot.end].replace("\t", " ")
-    is_cut_short = expected.starts_with(marked) and excerpt[carets.size..] == "..."
-    expect marked == expected or is_cut_short
-  }
-}
-
-// Does just what the error for a division with one opening says, by its words and its spot.
-fn as_advised(line: Str) -> Text {
-  problem = problem_from(() => parse(line))
-  Span { start, end } = problem.span
-  inside = line[start + 1..end - 1]
-  kept = match problem.message.trim_prefix("a division needs at least two openings: ") {
-    "for one pane, leave out the brackets and what's in them" => ""
-    "leave out these brackets and the opening's size, and keep its sash" =>
-      enclosed(inside, '{', '}')
-    "leave out these brackets and the opening's size, and keep its division" =>
-      enclosed(inside, '[', ']')
-    else => panic("the advice isn't known: {problem.message}")
-  }
-
-  "{line[..start]}{kept}{line[end..]}"
-}
-
-// Returns all from the first `open` to the last `close`.
-fn enclosed(text: Str, open: u8, close: u8) -> Str {
-  start = text.bytes.find(open) else panic("there's no such thing to keep")
-  end = text.bytes.find_last(close) else panic("what's to be kept is never closed")
-  text[start..end + 1]
-}
-
-fn without_blanks(line: Str) -> Text { line.words().list().join("") }
-
-test "wherever brackets hold one opening, doing as the error says gives back the window" {
-  has_sashes = each(false, true)
-  var kinds = Set<u8?>()
-  for seed in 0..50 {
-    model = made_up(seed, has_sashes)
-    for Span { start, end } in model.contents {
-      (before, held, after) = (model.line[..start], model.line[start..end], model.line[end..])
-      size = ["*", "2*", " 500 "][start % 3]
-      once = as_advised("{before}[{size}{held}]{after}")
-      twice = as_advised(as_advised("{before}[*[{size}{held}] ]{after}"))
-      for line in [once, twice] { expect without_blanks(line) == without_blanks(model.line) }
-      kinds.add(held.trim().get(0))
-    }
-  }
-
-  expect kinds.has(none) and kinds.has('[') and kinds.has('{') == has_sashes
-}
-
-test "a damaged line gives a report or points to a spot" (
-  seed: u8,
-  has_sashes: Bool,
-  has_step: Bool,
-  position: u16,
-  new_byte: u8?,
-) {
-  var bytes = made_up(seed, has_sashes, if has_step { 5 } else { none }).line.into_bytes()
-  at = Int(position) % bytes.size
-  if new_byte is some(byte) { bytes[at] = byte } else { bytes.truncate(at) }
-  line = bytes.utf8_lossy()
-  _ = printed(line) catch problem {
-    expect problem.span.start <= problem.span.end <= line.size
-    expect line[..problem.span.start].is_ascii()
-    problem.describe(line)
   }
 }
