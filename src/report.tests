@@ -1,13 +1,52 @@
 // Compares the report, or else the spot of the error, with that of the plain model in model.tests.
 import ./helpers { printed }
-import ./model { Model, made_up }
+import ./model { made_up }
 import ./problem { Problem }
 
-fn squeezed(text: Str) -> List<Text> { text.lines().map(line => line.words().list().join(" ")) }
+data Table { title: Text, headings: Text, rows: List<Text> }
 
-// Which line of the report has the first sum.
-fn Model.sums_start(self) -> Int {
-  4 + @panes.size + if @sashes.is_empty() { 0 } else { 3 + @sashes.size }
+// The sums are just their rows, which have no headings.
+data Tables { panes: Table, sashes: Table?, sums: List<Text> }
+
+// Takes the report for `line` apart. A blank line comes between each two tables.
+fn tables_for(line: Str) -> Tables {
+  text = printed(line)
+  (listed, some(sums)) = text.cut_text("\n\nSums (mm, with the frame and bars in parentheses)\n")
+    else panic("expected the sums in {text}")
+  (panes, sashes) = listed.cut_text("\n\n")
+  Tables {
+    panes: table_in(panes),
+    sashes: sashes.map(each => table_in(each)),
+    sums: sums.lines().map(row => "{row}"),
+  }
+}
+
+fn table_in(text: Str) -> Table {
+  lines = text.lines()
+  Table { title: lines[0], headings: lines[1], rows: lines[2..].map(row => "{row}") }
+}
+
+fn squeezed(rows: [Text]) -> List<Text> { rows.map(row => row.words().list().join(" ")) }
+
+// Returns the number, the visible size and the position that a row of panes or sashes gives.
+fn opening_in(row: Str) -> Text {
+  words = row.words().list()
+  "{words[0]} {words[3..].join(" ")}"
+}
+
+fn Table.openings(self) -> List<Text> { @rows.map(row => opening_in(row)) }
+
+// Returns where each of the line's words ends.
+fn word_ends(line: Str) -> List<Int> {
+  List
+    .filled_by(line.size, at => at + 1)
+    .filter(end => line[end - 1] != ' ' and line.get(end) is none | some(' '))
+}
+
+fn Table.expect_lined_up(self) {
+  // The first column is lined up on its left. Four headings of two words and two of one follow.
+  heading_ends = [2, 4, 6, 8, 9, 10].map(word => word_ends(@headings)[word])
+  for row in @rows { expect word_ends(row)[1..] == heading_ends }
 }
 
 test "the report matches a plain model" {
@@ -23,14 +62,11 @@ test "the report matches a plain model" {
       continue
     }
 
-    lines = squeezed(printed(model.line))
-    end = 2 + model.panes.size
-    expect lines[2..end] == model.panes
-    if not model.sashes.is_empty() {
-      expect lines[end + 3..model.sums_start() - 2] == model.sashes
-    }
-
-    expect lines[model.sums_start()..] == model.sums
+    Tables { panes, sashes, sums } = tables_for(model.line)
+    expect squeezed(panes.rows) == model.panes
+    expect (sashes is none) == model.sashes.is_empty()
+    if sashes is some(listed) { expect squeezed(listed.rows) == model.sashes }
+    expect squeezed(sums) == model.sums
     if model.sashes.size > 1 { with_several += 1 }
     if model.sums.size > 4 { nested += 1 }
   }
@@ -54,18 +90,16 @@ test "with a step, the cutting list matches the model, and nothing else changes"
       continue
     }
 
-    text = printed(model.line)
-    (lines, end) = (squeezed(text), 2 + model.panes.size)
-    expect lines[0] == "Cutting list (mm, in steps of {step})"
-    expect lines[2..end] == model.panes
-    expect_lined_up(text.lines()[1..end])
+    Tables { panes, sashes, sums } = tables_for(model.line)
+    expect panes.title == "Cutting list (mm, in steps of {step})"
+    expect squeezed(panes.rows) == model.panes
+    panes.expect_lined_up()
 
     written = model.step_span else panic("expected a step")
-    plain_text = printed(model.line.cut_text("step").0 + model.line[written.end..])
-    plain = squeezed(plain_text)
-    expect lines[2..end].map(row => opening_in(row)) == plain[2..end].map(row => opening_in(row))
-    expect text.lines()[end..] == plain_text.lines()[end..]
-    if lines[2..end] != plain[2..end] { rounded += 1 }
+    plain = tables_for(model.line.cut_text("step").0 + model.line[written.end..])
+    expect panes.openings() == plain.panes.openings()
+    expect sashes == plain.sashes and sums == plain.sums
+    if squeezed(panes.rows) != squeezed(plain.panes.rows) { rounded += 1 }
   }
 
   expect rounded > 100 and misfits > 100
@@ -78,31 +112,13 @@ test "with its sashes taken out, a window has the same openings and the same fix
 
     // Only the part of each piece that's after the sash's "}" is kept.
     plain = model.line.split('{').map(piece => piece.cut('}').1 else piece).join("")
-    lines = squeezed(printed(model.line))
-    sashes = lines[5 + model.panes.size..model.sums_start() - 2].map(row => opening_in(row))
-    plain_panes = squeezed(printed(plain).cut_text("\n\n").0)
-    expect plain_panes[2..].count(row => sashes.has(opening_in(row))) == sashes.size
-    for row in plain_panes[2..] { expect sashes.has(opening_in(row)) or lines.has(row) }
+    plain_panes = squeezed(tables_for(plain).panes.rows)
+    tables = tables_for(model.line)
+    panes = squeezed(tables.panes.rows)
+    sashes = (tables.sashes else panic("expected a table of sashes")).openings()
+    expect plain_panes.count(row => sashes.has(opening_in(row))) == sashes.size
+    for row in plain_panes { expect sashes.has(opening_in(row)) or panes.has(row) }
   }
-}
-
-// Returns the number, the visible size and the position that a row of either table gives.
-fn opening_in(row: Str) -> Text {
-  words = row.words().list()
-  "{words[0]} {words[3..].join(" ")}"
-}
-
-// Returns where each of the line's words ends.
-fn word_ends(line: Str) -> List<Int> {
-  List
-    .filled_by(line.size, at => at + 1)
-    .filter(end => line[end - 1] != ' ' and line.get(end) is none | some(' '))
-}
-
-// `lines` are a table's headings and its rows.
-fn expect_lined_up(lines: [Str]) {
-  heading_ends = [2, 4, 6, 8, 9, 10].map(word => word_ends(lines[0])[word])
-  for row in lines[1..] { expect word_ends(row)[1..] == heading_ends }
 }
 
 test "each figure ends under the end of its heading, and the sums line up" {
@@ -111,11 +127,9 @@ test "each figure ends under the end of its heading, and the sums line up" {
     model = made_up(seed, has_sashes)
     if model.spot is not none { continue }
 
-    text = printed(model.line)
-    lines = text.lines()
-    (end, sums) = (2 + model.panes.size, lines[model.sums_start()..])
-    expect_lined_up(lines[1..end])
-    if not model.sashes.is_empty() { expect_lined_up(lines[end + 2..model.sums_start() - 2]) }
+    Tables { panes, sashes, sums } = tables_for(model.line)
+    panes.expect_lined_up()
+    if sashes is some(listed) { listed.expect_lined_up() }
     for row in sums { expect row.find('=') == sums[0].find('=') }
   }
 }
