@@ -1,8 +1,8 @@
-// Lists the panes and the sashes of a layout, and shows that the glass fits together.
-import ./geometry { Cell, Extent }
-import ./layout { Divided, Layout, covers }
-import ./spec/area { glass_of, recess_of }
-import ./split { tiles }
+// Lists and numbers the panes and the sashes of a layout.
+import ./geometry { Cell }
+import ./layout { Layout }
+import ./proofs/recesses { part_fits }
+import ./spec/area { recess_of }
 
 // `number` is the pane's place in each division, from the outermost in, as in "2.1".
 pub data Pane { number: Text, cell: Cell }
@@ -69,43 +69,22 @@ pub spec fn has_sash(layout: Layout) -> Bool {
     or (layout.divided is some(divided) and any part in divided.parts { has_sash(part) })
 }
 
-pub spec fn is_between(inner: Extent, outer: Extent) -> Bool {
-  outer.glass_start() <= inner.glass_start() and inner.glass_end() <= outer.glass_end()
-}
-
-// Whether the glass for `inner` stays where one pane for all of `outer` would be.
-pub spec fn is_within(inner: Cell, outer: Cell) -> Bool {
-  is_between(inner.across, outer.across) and is_between(inner.down, outer.down)
-}
-
-// Whether the glass for `first` ends short of that for `second`, to its left or above it.
-pub spec fn is_clear_of(first: Cell, second: Cell) -> Bool {
-  first.across.glass_end() < second.across.glass_start()
-    or first.down.glass_end() < second.down.glass_start()
-}
-
 pub fn list_panes(layout: Layout, number: Str = "") -> List<Pane> {
+  // Each undivided opening is listed once, under a number that gives its place and no other pane's.
   claim result.map(pane => pane.cell) == undivided(layout)
   claim every pane in result { is_numbered(pane, layout, number) }
+  claim every pane in result { is_under(pane.number, number) }
   claim every j in 0..result.size {
     every i in 0..j { result[i].number != result[j].number }
   }
 
-  claim every pane in result { is_under(pane.number, number) }
-  claim every pane in result { glass_of(pane.cell).is_in(recess_of(layout.cell)) }
-
-  // Rounded glass may lie anywhere in its recess.
+  // The glass stays inside the frame, and touches no other pane. That's said of its whole recess,
+  // since rounded glass may lie anywhere there.
   claim every pane in result { recess_of(pane.cell).is_in(recess_of(layout.cell)) }
   claim every j in 0..result.size {
     every i in 0..j {
       recess_of(result[i].cell).is_before(recess_of(result[j].cell))
     }
-  }
-
-  // A sash's glass may reach further, if the gap is less than the clearance.
-  claim has_sash(layout) or every pane in result { is_within(pane.cell, layout.cell) }
-  claim every j in 0..result.size {
-    every i in 0..j { is_clear_of(result[i].cell, result[j].cell) }
   }
 
   divided =
@@ -178,25 +157,4 @@ proof fn place_reads_back(number: [u8], parent: [u8], place: Int) {
 
   spec start = prefix_of(parent).size
   number_reads_back_at(number, start, place)
-}
-
-pub proof fn part_fits(divided: Divided, whole: Cell, at: Int) {
-  require covers(divided, whole), 0 <= at < divided.parts.size
-  claim is_within(divided.parts[at].cell, whole)
-  claim recess_of(divided.parts[at].cell).is_in(recess_of(whole))
-  claim if at > 0 {
-    divided.parts[at - 1].cell.along(divided.axis).recess_end()
-      < divided.parts[at].cell.along(divided.axis).recess_start()
-  }
-
-  recesses_rise(divided.extents(), whole.along(divided.axis), 0, at)
-  recesses_rise(divided.extents(), whole.along(divided.axis), at, divided.parts.size - 1)
-}
-
-pub proof fn recesses_rise(parts: [Extent], whole: Extent, i: Int, j: Int) {
-  require tiles(parts, whole), 0 <= i <= j < parts.size
-  claim i == j or parts[i].recess_end() < parts[j].recess_start()
-  decreases j - i
-
-  if i < j { recesses_rise(parts, whole, i, j - 1) }
 }

@@ -2,9 +2,10 @@
 // taken to fill its recess, which covers its glass whether that's rounded or not.
 import ../geometry { Cell }
 import ../layout { Divided, Layout, covers }
-import ../panes { part_fits, recesses_rise, sashed, undivided }
+import ../panes { sashed, undivided }
 import ../sash { laps_into }
 import ../spec/area { Area, outside_of, recess_of }
+import ./recesses { part_fits, parts_are_apart }
 
 spec fn sash_area(opening: Layout) -> Area { outside_of(opening.glazed()) }
 
@@ -77,13 +78,6 @@ proof fn sashes_in_recess(layout: Layout) {
       part_fits(divided, layout.cell, at)
     }
   }
-}
-
-proof fn parts_are_apart(divided: Divided, whole: Cell, i: Int, j: Int) {
-  require covers(divided, whole), 0 <= i < j < divided.parts.size
-  claim recess_of(divided.parts[i].cell).is_before(recess_of(divided.parts[j].cell))
-
-  recesses_rise(divided.extents(), whole.along(divided.axis), i, j)
 }
 
 proof fn no_sashes_touch(layout: Layout) {
