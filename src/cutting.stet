@@ -2,6 +2,7 @@
 import ./geometry { Axis, Extent, Profile }
 import ./panes { Pane }
 import ./problem { Problem }
+import ./sizing { Length }
 import ./window { Step }
 
 // The visible opening plus the rebate, minus the clearance, at each edge.
@@ -47,45 +48,59 @@ pub spec fn can_hold(extent: Extent, cut: Int) -> Bool {
 }
 
 pub fn size_to_cut(pane: Pane, axis: Axis, step: Step?) -> Int {
-  spec opening = pane.cell.along(axis)
-  claim if succeeds { result == due_cut(opening, step) }
+  claim if succeeds { result == due_cut(pane.cell.along(axis), step) }
   claim if succeeds and step is some(given) {
-    result % given.size == 0 and -given.size <= 2 * (result - exact_cut(opening)) < given.size
+    result % given.size == 0
+      and -given.size <= 2 * (result - exact_cut(pane.cell.along(axis))) < given.size
   }
 
   // No glass is ordered that would fall out or wouldn't go in, and no other glass is refused.
-  claim succeeds == can_hold(opening, due_cut(opening, step))
+  claim succeeds == can_hold(pane.cell.along(axis), due_cut(pane.cell.along(axis), step))
   claim if fails problem {
     step is some(given) and given.size > 1 and problem.span == given.span
   }
 
-  proof has_position(opening, due_cut(opening, step))
   extent = pane.cell.along(axis)
-  exact = extent.cut_size()
-  Step { size, span } = step else return exact
-  rounded = (exact + (size - 1) / 2) / size * size
+  proof has_position(extent, due_cut(extent, step))
+  exact = extent.unrounded_cut()
+  given = step else return exact
+  rounded = nearest_multiple(exact, given.size)
+  if least_cut(extent) <= rounded <= most_cut(extent) { return rounded }
+  fail explain(pane, axis, given, rounded)
+}
 
-  // Rounding down has to take off less than the smaller lap.
-  least = exact - min(exact_lap(extent.before), exact_lap(extent.after)) + 1
-  most = deepest_lap(extent.before) + extent.size + deepest_lap(extent.after)
-  if least <= rounded <= most { return rounded }
+// The division rounds down, so adding just under half a step first carries a size up only if it's
+// past halfway. In steps of 10 that adds 4, which takes 546 to 550, and leaves 545 short of it.
+fn nearest_multiple(size: Int, step: Length) -> Int { (size + (step - 1) / 2) / step * step }
 
-  reason = if rounded < least {
-    "it needs at least {least} mm to be held at both edges"
-  } else {
-    "its rebates only have room for {most} mm"
-  }
+// Rounding down has to take off less than the smaller lap.
+fn least_cut(extent: Extent) -> Int {
+  extent.unrounded_cut() - min(exact_lap(extent.before), exact_lap(extent.after)) + 1
+}
 
-  fail Problem {
-    span,
-    message: "in steps of {size}, pane {pane.number}'s cut {axis.dimension} of {exact} mm rounds to {rounded} mm, and {reason}",
-  }
+fn most_cut(extent: Extent) -> Int {
+  deepest_lap(extent.before) + extent.size + deepest_lap(extent.after)
 }
 
 fn exact_lap(edge: Profile) -> Int { edge.rebate - edge.clearance }
 
 // Rounding up has to leave 1 mm of an edge's clearance, if it has any.
 fn deepest_lap(edge: Profile) -> Int { edge.rebate - min(edge.clearance, 1) }
+
+// Says which of the two limits `rounded` is beyond.
+fn explain(pane: Pane, axis: Axis, step: Step, rounded: Int) -> Problem {
+  extent = pane.cell.along(axis)
+  reason = if rounded < least_cut(extent) {
+    "it needs at least {least_cut(extent)} mm to be held at both edges"
+  } else {
+    "its rebates only have room for {most_cut(extent)} mm"
+  }
+
+  Problem {
+    span: step.span,
+    message: "in steps of {step.size}, pane {pane.number}'s cut {axis.dimension} of {extent.unrounded_cut()} mm rounds to {rounded} mm, and {reason}",
+  }
+}
 
 // The glass goes as deep into the first rebate as it can, while it still laps into the second.
 proof fn has_position(extent: Extent, cut: Int) {

@@ -1,6 +1,5 @@
 import ./geometry { Cell, Profile }
 import ./problem { Span }
-import ./sizing { Length }
 
 const span = Span { start: 3, end: 5 }
 const frame = Profile { width: 60, rebate: 12, clearance: 3 }

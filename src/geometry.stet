@@ -57,7 +57,8 @@ pub fn Extent.glass_end(self) -> Int {
   @end() + @after.rebate - @after.clearance
 }
 
-pub fn Extent.cut_size(self) -> Int {
+// The glass is cut to this size unless the window has a step. See `cutting.size_to_cut`.
+pub fn Extent.unrounded_cut(self) -> Int {
   claim result == @size + (@before.rebate - @before.clearance) + (@after.rebate - @after.clearance)
   claim @glass_start() + result == @glass_end()
 
@@ -90,6 +91,6 @@ test "each end of a pane has its own rebate and clearance" {
     after: Profile { width: 30, rebate: 10, clearance: 2 },
   }
 
-  expect extent.cut_size() == 519
+  expect extent.unrounded_cut() == 519
   expect (extent.glass_start(), extent.glass_end()) == (49, 568)
 }

@@ -51,7 +51,7 @@ test "a nested division that's too tight points to its own share" {
 test "panes are numbered by their place in each division" {
   panes = list_panes(lay_out(square(1000, halves(:across, halves(:down, one_pane)))))
   expect panes.map(pane => pane.number) == ["1", "2.1", "2.2"]
-  expect panes.map(pane => pane.cell.down.cut_size()) == [924, 455, 455]
+  expect panes.map(pane => pane.cell.down.unrounded_cut()) == [924, 455, 455]
 }
 
 test "an undivided window is pane 1" {
@@ -73,7 +73,7 @@ test "a sash's panes are held by its members, and numbered as if it weren't ther
     down: Extent { start: 515, size: 403, before: bar, after: member },
   }
 
-  expect list_panes(lay_out(square(1000, in_sash(one_pane))))[0].cell.across.cut_size() == 852
+  expect list_panes(lay_out(square(1000, in_sash(one_pane))))[0].cell.across.unrounded_cut() == 852
 }
 
 test "a sash that doesn't fit points to itself, and a division in it to the division" {
