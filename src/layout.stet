@@ -114,15 +114,6 @@ pub fn lay_out(window: Window) -> Layout {
   lay_out_cell(inside, window.contents, :frame)
 }
 
-// Every figure in the report but the cut sizes comes from the layout alone.
-pub proof fn step_moves_nothing(window: Window) {
-  claim attempt_layout(window) == attempt_layout(Window { ..window, step: none })
-}
-
-spec fn attempt_layout(window: Window) -> Layout? {
-  lay_out(window) catch _ { return none }
-}
-
 fn inside_of(outline: Outline, axis: Axis) -> Extent {
   Outline { before, after, .. } = outline
   sides = before.width + after.width

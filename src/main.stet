@@ -75,23 +75,26 @@ fn read_line(options: Options) -> Text {
   bytes.utf8_lossy().trim_prefix("\u{feff}").trim_end()
 }
 
-fn lay_out_line(line: Str) -> (Layout, Step?) {
+// All that the report needs of a line: where the openings are, and how their glass is rounded.
+data Plan { layout: Layout, step: Step? }
+
+fn lay_out_line(line: Str) -> Plan {
   claim if fails problem { problem.span.is_in(line) }
-  claim if succeeds { not has_nested_sash(result.0) }
-  claim if succeeds and result.1 is some(step) { step.span.is_in(line) }
+  claim if succeeds { not has_nested_sash(result.layout) }
+  claim if succeeds and result.step is some(step) { step.span.is_in(line) }
 
   window = parse(line)
   proof spots_are_in_line(line, window)
   layout = lay_out(window)
   proof no_sash_is_nested(line, window, layout)
-  (layout, window.step)
+  Plan { layout, step: window.step }
 }
 
 fn report_line(line: Str) -> Text {
   claim if fails problem { problem.span.is_in(line) }
 
-  (layout, step) = lay_out_line(line)
-  report(layout, step)
+  plan = lay_out_line(line)
+  report(plan.layout, plan.step)
 }
 
 spec fn mistake_in(line: Str) -> Problem? {
