@@ -2,9 +2,9 @@
 import ../geometry { Holder }
 import ../settings { Measure, Member, Section, Settings }
 import ../spec/grammar {
-  after_contents, after_opening, are_contents_at, are_settings_at, blanks_end, digits_end,
-  has_setting, has_whole_number, is_bar_at, is_division_at, is_opening, is_setting_at, next_setting,
-  says, says_a_window, setting_starts, settings_end, word_at,
+  after_contents, after_opening, are_contents_at, are_settings_at, blanks_end, contents_start,
+  digits_end, first_setting, has_setting, has_whole_number, is_bar_at, is_division_at, is_opening,
+  is_setting_at, next_setting, says, says_a_window, setting_starts, settings_end, word_at,
 }
 import ../window { Contents, Division, Window }
 
@@ -48,17 +48,13 @@ pub spec fn has_head(line: [u8]) -> Bool {
   width = blanks_end(line, 0)
   times = blanks_end(line, digits_end(line, width))
   height = blanks_end(line, times + 1)
-  first = first_setting(line)
   has_whole_number(line, width)
     and appears_at(line, "x", times)
     and has_whole_number(line, height)
-    and not appears_at(line, ".", settings_end(line, first))
-    and any settings: Settings { are_settings_at(line, setting_starts(line, first), settings) }
-}
-
-pub spec fn first_setting(line: [u8]) -> Int {
-  times = blanks_end(line, digits_end(line, blanks_end(line, 0)))
-  blanks_end(line, digits_end(line, blanks_end(line, times + 1)))
+    and not appears_at(line, ".", contents_start(line))
+    and any settings: Settings {
+      are_settings_at(line, setting_starts(line, first_setting(line)), settings)
+    }
 }
 
 pub proof fn window_has_head(line: [u8]) {
@@ -69,8 +65,7 @@ pub proof fn window_has_head(line: [u8]) {
       if says(line, window, settings) { has_head(line) }
     }
   } by {
-    prove blanks_end(line, window.down.span.end) == first_setting(line)
-    no_dot_at(line, settings_end(line, first_setting(line)), window.contents, settings)
+    no_dot_at(line, contents_start(line), window.contents, settings)
     prove not appears_at(line, ".", first_setting(line))
   }
 }
@@ -88,14 +83,12 @@ pub proof fn says_with(line: [u8], read: Settings) {
     any window: Window { says(line, window, read) }
   }
 
-  spec first = first_setting(line)
   prove every window: Window {
     every settings: Settings {
       if says(line, window, settings) { says(line, window, read) }
     }
   } by {
-    prove blanks_end(line, window.down.span.end) == first
-    settings_agree(line, setting_starts(line, first), settings, read)
+    settings_agree(line, setting_starts(line, first_setting(line)), settings, read)
   }
 }
 

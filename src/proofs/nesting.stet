@@ -4,7 +4,7 @@ import ../geometry { Holder }
 import ../layout { Layout, matches }
 import ../panes { has_sash }
 import ../settings { Settings }
-import ../spec/grammar { are_contents_at, blanks_end, says, settings_end }
+import ../spec/grammar { are_contents_at, blanks_end, contents_start, says }
 import ../window { Contents, Window }
 
 pub spec fn has_nested_sash(layout: Layout) -> Bool {
@@ -18,11 +18,10 @@ pub proof fn no_sash_is_nested(line: [u8], window: Window, layout: Layout) {
   require matches(layout, window.contents), any settings: Settings { says(line, window, settings) }
   claim not has_nested_sash(layout)
 
-  spec at = settings_end(line, blanks_end(line, window.down.span.end))
   prove every settings: Settings {
     if says(line, window, settings) { not has_nested_sash(layout) }
   } by {
-    none_nested_in(line, at, window.contents, settings, :frame, layout)
+    none_nested_in(line, contents_start(line), window.contents, settings, :frame, layout)
   }
 }
 

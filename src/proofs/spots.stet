@@ -3,7 +3,7 @@ import ../geometry { Holder }
 import ../layout { marks_fault, marks_impossible }
 import ../problem { Span }
 import ../settings { Settings }
-import ../spec/grammar { are_contents_at, blanks_end, says, settings_end }
+import ../spec/grammar { are_contents_at, blanks_end, contents_start, says }
 import ../spec/space { Space, space_inside }
 import ../window { Contents, Window }
 
@@ -22,7 +22,7 @@ pub proof fn spots_are_in_line(line: [u8], window: Window) {
   } by {
     fault_is_in_line(
       line,
-      settings_end(line, blanks_end(line, window.down.span.end)),
+      contents_start(line),
       window.contents,
       settings,
       :frame,

@@ -250,23 +250,31 @@ spec fn is_size_at(line: [u8], at: Int, outline: Outline) -> Bool {
   is_number_at(line, at, Number { value: outline.size, span: outline.span })
 }
 
+// Where the settings start, after the window's size.
+pub spec fn first_setting(line: [u8]) -> Int {
+  times = blanks_end(line, digits_end(line, blanks_end(line, 0)))
+  blanks_end(line, digits_end(line, blanks_end(line, times + 1)))
+}
+
+// Where the window's own sash or division starts, after the settings. With neither, the line has to
+// end there.
+pub spec fn contents_start(line: [u8]) -> Int { settings_end(line, first_setting(line)) }
+
 // Whether `line`, from its start to its end, says `window` with these `settings`.
 pub spec fn says(line: [u8], window: Window, settings: Settings) -> Bool {
   Window { across, down, step, contents } = window
   times = blanks_end(line, across.span.end)
-  first_setting = blanks_end(line, down.span.end)
-  first_mark = settings_end(line, first_setting)
   is_size_at(line, blanks_end(line, 0), across)
     and appears_at(line, "x", times)
     and is_size_at(line, blanks_end(line, times + 1), down)
-    and are_settings_at(line, setting_starts(line, first_setting), settings)
+    and are_settings_at(line, setting_starts(line, first_setting(line)), settings)
     and applied_to_side(settings, :left).gives(across.before)
     and applied_to_side(settings, :right).gives(across.after)
     and applied_to_side(settings, :head).gives(down.before)
     and applied_to_side(settings, :sill).gives(down.after)
     and gives_step(settings, step)
-    and are_contents_at(line, first_mark, contents, settings, :frame)
-    and after_contents(line, first_mark, contents) == line.size
+    and are_contents_at(line, contents_start(line), contents, settings, :frame)
+    and after_contents(line, contents_start(line), contents) == line.size
 }
 
 // Whether `line` follows the grammar, with numbers in their ranges, no setting twice, a profile
