@@ -3,6 +3,23 @@ import server/scenarios { CommandResult, run_command, start_command }
 
 fn with_tool(scene: fn()) { scenarios.run(main, autostart: false, scene) }
 
+// Expects the same report whether the line is an argument or the input.
+fn expect_printed(line: Str, stdout: Str) {
+  with_tool(() => {
+    expect run_command("'{line}'") == CommandResult { stdout }
+    expect run_command("", input: "{line}\n") == CommandResult { stdout }
+  })
+}
+
+// Expects an error that starts with `first_line`, and no cutting list.
+fn expect_refused(input: [u8], first_line: Str) {
+  with_tool(() => {
+    outcome = run_command("", input)
+    expect (outcome.exit_code, outcome.stdout) == (1, "")
+    expect outcome.stderr.lines()[0] == first_line
+  })
+}
+
 const example =
   "1800x1200 frame=60 mullion=40 transom=40 rebate=12 clearance=3 [500 | 2* [300 -- *] | *]"
 
@@ -43,31 +60,23 @@ test "a line that's typed is read until Ctrl-D, and the help says so" with scena
   })
 }
 
-fn expect_refused(input: [u8], first_line: Str) {
-  outcome = run_command("", input)
-  expect (outcome.exit_code, outcome.stdout) == (1, "")
-  expect outcome.stderr.lines()[0] == first_line
-}
-
 test "a mistake anywhere gives no cutting list" with scenarios {
-  with_tool(() => {
-    expect_refused(
-      "",
-      "glasscut: column 1: expected the window's width, but found the end of the line",
-    )
-    expect_refused(
-      example.replace("| *]", "| * [600 -- 441]]"),
-      "glasscut: column 89: the height here is 1080 mm, and the transoms and fixed sizes take 1081 mm: 1 mm too much",
-    )
-    expect_refused(
-      "{example}\n{example}\n",
-      "glasscut: column 89: expected the end of the line, but found a line break",
-    )
-    expect_refused(
-      ['9', 0xd7, '9'],
-      `glasscut: column 2: expected "x", but found the character U+FFFD`,
-    )
-  })
+  expect_refused(
+    "",
+    "glasscut: column 1: expected the window's width, but found the end of the line",
+  )
+  expect_refused(
+    example.replace("| *]", "| * [600 -- 441]]"),
+    "glasscut: column 89: the height here is 1080 mm, and the transoms and fixed sizes take 1081 mm: 1 mm too much",
+  )
+  expect_refused(
+    "{example}\n{example}\n",
+    "glasscut: column 89: expected the end of the line, but found a line break",
+  )
+  expect_refused(
+    ['9', 0xd7, '9'],
+    `glasscut: column 2: expected "x", but found the character U+FFFD`,
+  )
 }
 
 test "nothing is left out of the line, wherever it comes from" with scenarios {
@@ -127,13 +136,6 @@ test "an error shows the spot" with scenarios {
       """
     expect run_command("'1001x600 frame=50 mullion=30 rebate=9 clearance=3 [436 | 436]'")
       == CommandResult { exit_code: 1, stderr }
-  })
-}
-
-fn expect_printed(line: Str, stdout: Str) {
-  with_tool(() => {
-    expect run_command("'{line}'") == CommandResult { stdout }
-    expect run_command("", input: "{line}\n") == CommandResult { stdout }
   })
 }
 
@@ -256,25 +258,23 @@ test "the help describes sashes, and its example works" with scenarios {
 }
 
 test "a mistake in a sash gives no cutting list" with scenarios {
-  with_tool(() => {
-    head = "1200x1200 frame=60 mullion=40 transom=40 rebate=12 clearance=3 sash=48"
-    expect_refused(
-      head + ` gap=8 [* {} | * |(30r8) * {}]`,
-      "glasscut: column 98: the gap of 8 mm must be less than the rebate of 8 mm at this sash's left edge, or nothing holds the sash",
-    )
-    expect_refused(
-      head + ` gap=2 [* | 76 {}]`,
-      "glasscut: column 86: this sash's width is 96 mm, and its members take 96 mm: no opening is left",
-    )
-    expect_refused(
-      head + ` bar=30 gap=2 {[* | * {}]}`,
-      "glasscut: column 93: a sash can't be inside another sash",
-    )
-    expect_refused(
-      head + ` gap=2 [* | * {[* -- *]}]`,
-      "glasscut: column 89: the horizontal bar has no width: add the setting bar=MM",
-    )
-  })
+  head = "1200x1200 frame=60 mullion=40 transom=40 rebate=12 clearance=3 sash=48"
+  expect_refused(
+    head + ` gap=8 [* {} | * |(30r8) * {}]`,
+    "glasscut: column 98: the gap of 8 mm must be less than the rebate of 8 mm at this sash's left edge, or nothing holds the sash",
+  )
+  expect_refused(
+    head + ` gap=2 [* | 76 {}]`,
+    "glasscut: column 86: this sash's width is 96 mm, and its members take 96 mm: no opening is left",
+  )
+  expect_refused(
+    head + ` bar=30 gap=2 {[* | * {}]}`,
+    "glasscut: column 93: a sash can't be inside another sash",
+  )
+  expect_refused(
+    head + ` gap=2 [* | * {[* -- *]}]`,
+    "glasscut: column 89: the horizontal bar has no width: add the setting bar=MM",
+  )
 }
 
 test "three equal lights are cut alike in steps of 5" with scenarios {
@@ -380,52 +380,46 @@ test "the help describes steps, and its example works" with scenarios {
 }
 
 test "a mistake in the step gives no cutting list" with scenarios {
-  with_tool(() => {
-    expect_refused(
-      "600x900 frame=60 rebate=12 clearance=3 step=0",
-      "glasscut: column 45: a step can't be 0",
-    )
-    expect_refused(
-      "600x900 step=5 frame=60 rebate=12 clearance=3 step=10",
-      "glasscut: column 47: step is set twice",
-    )
-  })
+  expect_refused(
+    "600x900 frame=60 rebate=12 clearance=3 step=0",
+    "glasscut: column 45: a step can't be 0",
+  )
+  expect_refused(
+    "600x900 step=5 frame=60 rebate=12 clearance=3 step=10",
+    "glasscut: column 47: step is set twice",
+  )
 }
 
 test "rounded glass that doesn't fit gives no cutting list" with scenarios {
-  with_tool(() => {
-    expect_refused(
-      "1800x1200 frame=60 mullion=40 rebate=12 clearance=3 step=20 [* | * | *]",
-      "glasscut: column 58: in steps of 20, pane 1's cut width of 552 mm rounds to 560 mm, and its rebates only have room for 556 mm",
-    )
-    expect_refused(
-      "602x619 frame=60 rebate=12 clearance=3 step=50",
-      "glasscut: column 45: in steps of 50, pane 1's cut height of 517 mm rounds to 500 mm, and it needs at least 509 mm to be held at both edges",
-    )
+  expect_refused(
+    "1800x1200 frame=60 mullion=40 rebate=12 clearance=3 step=20 [* | * | *]",
+    "glasscut: column 58: in steps of 20, pane 1's cut width of 552 mm rounds to 560 mm, and its rebates only have room for 556 mm",
+  )
+  expect_refused(
+    "602x619 frame=60 rebate=12 clearance=3 step=50",
+    "glasscut: column 45: in steps of 50, pane 1's cut height of 517 mm rounds to 500 mm, and it needs at least 509 mm to be held at both edges",
+  )
 
-    // The frame's clearance would have room for these 3 mm, but the sash's hasn't.
-    expect_refused(
-      `1200x1205 frame=60 mullion=40 rebate=12 clearance=3 sash=48r10c1 gap=2 step=10 [* | * {}]`,
-      "glasscut: column 77: in steps of 10, pane 2's cut height of 1027 mm rounds to 1030 mm, and its rebates only have room for 1027 mm",
-    )
-  })
+  // The frame's clearance would have room for these 3 mm, but the sash's hasn't.
+  expect_refused(
+    `1200x1205 frame=60 mullion=40 rebate=12 clearance=3 sash=48r10c1 gap=2 step=10 [* | * {}]`,
+    "glasscut: column 77: in steps of 10, pane 2's cut height of 1027 mm rounds to 1030 mm, and its rebates only have room for 1027 mm",
+  )
 }
 
 test "glass isn't rounded up until it has no clearance" with scenarios {
-  with_tool(() => {
-    expect_refused(
-      "1008x1008 frame=60 rebate=6 clearance=2 step=10",
-      "glasscut: column 46: in steps of 10, pane 1's cut width of 896 mm rounds to 900 mm, and its rebates only have room for 898 mm",
-    )
-    expect_refused(
-      "1000x999 frame=60 rebate=6 clearance=2 step=10",
-      "glasscut: column 45: in steps of 10, pane 1's cut height of 887 mm rounds to 890 mm, and its rebates only have room for 889 mm",
-    )
-    expect_refused(
-      `1200x1206 frame=60 mullion=40 rebate=12 clearance=0 sash=48r10c2 gap=2 step=10 [* | * {}]`,
-      "glasscut: column 77: in steps of 10, pane 2's cut height of 1026 mm rounds to 1030 mm, and its rebates only have room for 1028 mm",
-    )
-  })
+  expect_refused(
+    "1008x1008 frame=60 rebate=6 clearance=2 step=10",
+    "glasscut: column 46: in steps of 10, pane 1's cut width of 896 mm rounds to 900 mm, and its rebates only have room for 898 mm",
+  )
+  expect_refused(
+    "1000x999 frame=60 rebate=6 clearance=2 step=10",
+    "glasscut: column 45: in steps of 10, pane 1's cut height of 887 mm rounds to 890 mm, and its rebates only have room for 889 mm",
+  )
+  expect_refused(
+    `1200x1206 frame=60 mullion=40 rebate=12 clearance=0 sash=48r10c2 gap=2 step=10 [* | * {}]`,
+    "glasscut: column 77: in steps of 10, pane 2's cut height of 1026 mm rounds to 1030 mm, and its rebates only have room for 1028 mm",
+  )
 }
 
 test "an edge with no clearance needs no room" with scenarios {
@@ -443,25 +437,23 @@ test "an edge with no clearance needs no room" with scenarios {
 }
 
 test "glass isn't rounded down until it isn't held" with scenarios {
-  with_tool(() => {
-    expect_refused(
-      "1000x1017 frame=60 rebate=6 clearance=2 step=10",
-      "glasscut: column 46: in steps of 10, pane 1's cut height of 905 mm rounds to 900 mm, and it needs at least 902 mm to be held at both edges",
-    )
+  expect_refused(
+    "1000x1017 frame=60 rebate=6 clearance=2 step=10",
+    "glasscut: column 46: in steps of 10, pane 1's cut height of 905 mm rounds to 900 mm, and it needs at least 902 mm to be held at both edges",
+  )
 
-    // The smaller lap sets the limit, whichever edge has it.
-    for side in ["left", "right"] {
-      expect_refused(
-        "711x900 frame=60 {side}=60r6c2 rebate=12 clearance=3 step=10",
-        "glasscut: column {53 + side.size}: in steps of 10, pane 1's cut width of 604 mm rounds to 600 mm, and it needs at least 601 mm to be held at both edges",
-      )
-    }
-
+  // The smaller lap sets the limit, whichever edge has it.
+  for side in ["left", "right"] {
     expect_refused(
-      `1204x1200 frame=60 mullion=40 rebate=12 clearance=3 sash=48r6c2 gap=2 step=10 [* | * {}]`,
-      "glasscut: column 76: in steps of 10, pane 2's cut width of 454 mm rounds to 450 mm, and it needs at least 451 mm to be held at both edges",
+      "711x900 frame=60 {side}=60r6c2 rebate=12 clearance=3 step=10",
+      "glasscut: column {53 + side.size}: in steps of 10, pane 1's cut width of 604 mm rounds to 600 mm, and it needs at least 601 mm to be held at both edges",
     )
-  })
+  }
+
+  expect_refused(
+    `1204x1200 frame=60 mullion=40 rebate=12 clearance=3 sash=48r6c2 gap=2 step=10 [* | * {}]`,
+    "glasscut: column 76: in steps of 10, pane 2's cut width of 454 mm rounds to 450 mm, and it needs at least 451 mm to be held at both edges",
+  )
 }
 
 test "glass that's rounded down to exactly its limit is listed" with scenarios {
@@ -479,20 +471,17 @@ test "glass that's rounded down to exactly its limit is listed" with scenarios {
 }
 
 test "the advice for a division with one opening keeps its sash or its division" with scenarios {
-  with_tool(() => {
-    advice =
-      "a division needs at least two openings: leave out these brackets and the opening's size"
-    sashed = "600x900 frame=60 rebate=12 clearance=3 sash=48r10c2 gap=2"
-    expect_refused(sashed + ` [* {}]`, "glasscut: column 59: {advice}, and keep its sash")
-    expect_refused(
-      sashed + ` bar=30 [* {[* | *]}]`,
-      "glasscut: column 66: {advice}, and keep its sash",
-    )
-    expect_refused(
-      "1200x1200 frame=60 mullion=40 transom=40 rebate=12 clearance=3 [* | * [* [* -- *]]]",
-      "glasscut: column 71: {advice}, and keep its division",
-    )
-  })
+  advice = "a division needs at least two openings: leave out these brackets and the opening's size"
+  sashed = "600x900 frame=60 rebate=12 clearance=3 sash=48r10c2 gap=2"
+  expect_refused(sashed + ` [* {}]`, "glasscut: column 59: {advice}, and keep its sash")
+  expect_refused(
+    sashed + ` bar=30 [* {[* | *]}]`,
+    "glasscut: column 66: {advice}, and keep its sash",
+  )
+  expect_refused(
+    "1200x1200 frame=60 mullion=40 transom=40 rebate=12 clearance=3 [* | * [* [* -- *]]]",
+    "glasscut: column 71: {advice}, and keep its division",
+  )
 }
 
 test "shares of 4, 2 and 1" with scenarios {
@@ -571,32 +560,26 @@ test "input may have a byte-order mark and blank lines at its end" with scenario
 }
 
 test "a mistake in a setting gives no cutting list" with scenarios {
-  with_tool(() => {
-    expect_refused(
-      "1200x1200 frame=60 left=60r3 rebate=12 clearance=3",
-      "glasscut: column 50: the left side's clearance of 3 mm must be less than its rebate of 3 mm, or nothing holds the glass",
-    )
-    expect_refused(
-      "600x900 frame=60 rebate=12 clearance=3 Gap=2",
-      `glasscut: column 40: "Gap" isn't a setting: use frame, left, right, head, sill, mullion, transom, sash, bottomrail, bar, rebate, clearance, gap or step`,
-    )
-  })
+  expect_refused(
+    "1200x1200 frame=60 left=60r3 rebate=12 clearance=3",
+    "glasscut: column 50: the left side's clearance of 3 mm must be less than its rebate of 3 mm, or nothing holds the glass",
+  )
+  expect_refused(
+    "600x900 frame=60 rebate=12 clearance=3 Gap=2",
+    `glasscut: column 40: "Gap" isn't a setting: use frame, left, right, head, sill, mullion, transom, sash, bottomrail, bar, rebate, clearance, gap or step`,
+  )
 }
 
 test "sizes are added up before any glass is rounded" with scenarios {
-  with_tool(() => {
-    expect_refused(
-      "1008x1008 frame=60 mullion=40 transom=40 rebate=6 clearance=2 step=10 [* | * [2000 -- *]]",
-      "glasscut: column 78: the height here is 888 mm, and the transoms and fixed sizes take 2040 mm: 1152 mm too much",
-    )
-  })
+  expect_refused(
+    "1008x1008 frame=60 mullion=40 transom=40 rebate=6 clearance=2 step=10 [* | * [2000 -- *]]",
+    "glasscut: column 78: the height here is 888 mm, and the transoms and fixed sizes take 2040 mm: 1152 mm too much",
+  )
 }
 
 test "the whole line is parsed before any sash is fitted" with scenarios {
-  with_tool(() => {
-    expect_refused(
-      `1200x1200 frame=60 mullion=40 rebate=12 clearance=3 sash=48 gap=2 [76 {} | * |]`,
-      `glasscut: column 79: expected a size such as 500, or a share such as * or 2*, but found "]"`,
-    )
-  })
+  expect_refused(
+    `1200x1200 frame=60 mullion=40 rebate=12 clearance=3 sash=48 gap=2 [76 {} | * |]`,
+    `glasscut: column 79: expected a size such as 500, or a share such as * or 2*, but found "]"`,
+  )
 }
