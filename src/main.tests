@@ -39,6 +39,8 @@ const example_report = """
 
   """
 
+// Arguments, input and output
+
 test "the window is an argument, or else a line of input" with scenarios {
   with_tool(() => {
     expected = CommandResult { stdout: example_report }
@@ -48,15 +50,184 @@ test "the window is an argument, or else a line of input" with scenarios {
   })
 }
 
+test "input may have a byte-order mark and blank lines at its end" with scenarios {
+  stdout = """
+    Cutting list (mm)
+    Pane  Cut width  Cut height  Visible width  Visible height  Left  Top
+    1           447         512            435             500    50   50
+    2           448         512            436             500   515   50
+
+    Sums (mm, with the frame and bars in parentheses)
+    Outside  width   1001 =  (50) + 901 + (50)
+    Outside  height   600 =  (50) + 500 + (50)
+    Inside   width    901 =  435 + (30) + 436
+
+    """
+  line = "1001x600 left=50r9c3 right=50r9c3 head=50r9c3 sill=50r9c3 [435 |(30r9c3) 436]"
+  with_tool(() => {
+    expect run_command("", input: "\u{feff}{line}\r\n\r\n") == CommandResult { stdout }
+  })
+}
+
+test "nothing is left out of the line, wherever it comes from" with scenarios {
+  with_tool(() => {
+    (head, division) = ("900x600 frame=50 mullion=30 rebate=12 clearance=3", "[* | *]")
+    for gap in ["\n", "\r\n", "\r", "\n\n", "\n \n"] {
+      line = "  {head}{gap}{division}"
+      for outcome in [run_command("'{line}'"), run_command("", input: line)] {
+        expect (outcome.exit_code, outcome.stdout) == (1, "")
+        expect outcome.stderr.lines()[0]
+          == `glasscut: column 52: expected a setting, "[" or "{", but found a line break`
+      }
+    }
+  })
+}
+
 // Stopping at Enter would list one big pane for a window whose division is on a second line.
-test "a line that's typed is read until Ctrl-D, and the help says so" with scenarios {
+test "a line that's typed is read until Ctrl-D" with scenarios {
   with_tool(() => {
     process = start_command("", has_terminal: true)
     process.type_text("{example}\n")
     expect process.wait_for_exit(1m) is none
     process.close_input()
     expect process.wait_for_exit(1m) == 0
-    expect run_command("--help").stdout.contains("Ctrl-D")
+  })
+}
+
+test "a negative size isn't taken for an option" with scenarios {
+  with_tool(() => {
+    expect run_command("-900x600").stderr
+      .starts_with("glasscut: column 1: expected the window's width")
+  })
+}
+
+test "a line that isn't in quotes is a usage error" with scenarios {
+  with_tool(() => {
+    outcome = run_command("900x600 frame=50 rebate=12 clearance=3")
+    expect (outcome.exit_code, outcome.stdout) == (2, "")
+    expect outcome.stderr
+      == "glasscut: too many arguments for [NOTATION]: expected at most 1 (see --help)\n"
+  })
+}
+
+test "output that's lost is reported" with scenarios {
+  with_tool(() => {
+    process = start_command("'{example}'")
+    process.close_output()
+    expect process.wait_for_exit(1m) == 3
+  })
+}
+
+// The help
+
+test "the help has an example, and says how to end a line that's typed" with scenarios {
+  with_tool(() => {
+    help = run_command("--help").stdout
+    for words in [example, "Ctrl-D"] { expect help.contains(words) }
+  })
+}
+
+test "the help describes sashes, and its example works" with scenarios {
+  with_tool(() => {
+    line = `1200x1200 frame=60 mullion=40 rebate=12 clearance=3 sash=48r10c2 gap=2 [* | * {}]`
+    help = run_command("--help").stdout
+    for words in [line, "bottomrail", `{[* -- *]}`] { expect help.contains(words) }
+    expect run_command("'{line}'").stdout.contains("Sashes (mm)")
+  })
+}
+
+test "the help describes steps, and its example works" with scenarios {
+  with_tool(() => {
+    line = "1800x1200 frame=60 mullion=40 rebate=12 clearance=3 step=5 [* | * | *]"
+    help = run_command("--help").stdout
+    for words in [line, "nearest multiple"] { expect help.contains(words) }
+    expect run_command("'{line}'").stdout.contains("in steps of 5")
+  })
+}
+
+test "help that's lost is reported" with scenarios {
+  with_tool(() => {
+    process = start_command("--help")
+    process.close_output()
+    expect process.wait_for_exit(1m) == 3
+  })
+}
+
+// Settings and divisions
+
+test "shares of 4, 2 and 1" with scenarios {
+  stdout = """
+    Cutting list (mm)
+    Pane  Cut width  Cut height  Visible width  Visible height  Left  Top
+    1           589        1098            571            1080    60   60
+    2           304        1098            286            1080   671   60
+    3           161        1098            143            1080   997   60
+
+    Sums (mm, with the frame and bars in parentheses)
+    Outside  width   1200 =  (60) + 1080 + (60)
+    Outside  height  1200 =  (60) + 1080 + (60)
+    Inside   width   1080 =  571 + (40) + 286 + (40) + 143
+
+    """
+  expect_printed("1200x1200 frame=60 mullion=40 rebate=12 clearance=3 [4* | 2* | *]", stdout)
+}
+
+test "settings that nothing uses are no error, and nor is a tiny pane" with scenarios {
+  stdout = """
+    Cutting list (mm)
+    Pane  Cut width  Cut height  Visible width  Visible height  Left  Top
+    1            20        1098              2            1080    60   60
+    2          1056        1098           1038            1080   102   60
+
+    Sums (mm, with the frame and bars in parentheses)
+    Outside  width   1200 =  (60) + 1080 + (60)
+    Outside  height  1200 =  (60) + 1080 + (60)
+    Inside   width   1080 =  2 + (40) + 1038
+
+    """
+  expect_printed(
+    "1200x1200 frame=60 mullion=40 rebate=12 clearance=3 sash=0 bar=2r0 gap=99 [2 | *]",
+    stdout,
+  )
+}
+
+test "a mistake in a setting gives no cutting list" with scenarios {
+  expect_refused(
+    "1200x1200 frame=60 left=60r3 rebate=12 clearance=3",
+    "glasscut: column 50: the left side's clearance of 3 mm must be less than its rebate of 3 mm, or nothing holds the glass",
+  )
+  expect_refused(
+    "600x900 frame=60 rebate=12 clearance=3 Gap=2",
+    `glasscut: column 40: "Gap" isn't a setting: use frame, left, right, head, sill, mullion, transom, sash, bottomrail, bar, rebate, clearance, gap or step`,
+  )
+}
+
+test "the advice for a division with one opening keeps its sash or its division" with scenarios {
+  advice = "a division needs at least two openings: leave out these brackets and the opening's size"
+  sashed = "600x900 frame=60 rebate=12 clearance=3 sash=48r10c2 gap=2"
+  expect_refused(sashed + ` [* {}]`, "glasscut: column 59: {advice}, and keep its sash")
+  expect_refused(
+    sashed + ` bar=30 [* {[* | *]}]`,
+    "glasscut: column 66: {advice}, and keep its sash",
+  )
+  expect_refused(
+    "1200x1200 frame=60 mullion=40 transom=40 rebate=12 clearance=3 [* | * [* [* -- *]]]",
+    "glasscut: column 71: {advice}, and keep its division",
+  )
+}
+
+// Errors
+
+test "an error shows the spot" with scenarios {
+  with_tool(() => {
+    stderr = """
+      glasscut: column 51: the width here is 901 mm, and the mullions and fixed sizes take 902 mm: 1 mm too much
+        1001x600 frame=50 mullion=30 rebate=9 clearance=3 [436 | 436]
+                                                          ^^^^^^^^^^^
+
+      """
+    expect run_command("'1001x600 frame=50 mullion=30 rebate=9 clearance=3 [436 | 436]'")
+      == CommandResult { exit_code: 1, stderr }
   })
 }
 
@@ -79,65 +250,21 @@ test "a mistake anywhere gives no cutting list" with scenarios {
   )
 }
 
-test "nothing is left out of the line, wherever it comes from" with scenarios {
-  with_tool(() => {
-    (head, division) = ("900x600 frame=50 mullion=30 rebate=12 clearance=3", "[* | *]")
-    for gap in ["\n", "\r\n", "\r", "\n\n", "\n \n"] {
-      line = "  {head}{gap}{division}"
-      for outcome in [run_command("'{line}'"), run_command("", input: line)] {
-        expect (outcome.exit_code, outcome.stdout) == (1, "")
-        expect outcome.stderr.lines()[0]
-          == `glasscut: column 52: expected a setting, "[" or "{", but found a line break`
-      }
-    }
-  })
+test "the whole line is parsed before any sash is fitted" with scenarios {
+  expect_refused(
+    `1200x1200 frame=60 mullion=40 rebate=12 clearance=3 sash=48 gap=2 [76 {} | * |]`,
+    `glasscut: column 79: expected a size such as 500, or a share such as * or 2*, but found "]"`,
+  )
 }
 
-test "a negative size isn't taken for an option" with scenarios {
-  with_tool(() => {
-    expect run_command("-900x600").stderr
-      .starts_with("glasscut: column 1: expected the window's width")
-  })
+test "sizes are added up before any glass is rounded" with scenarios {
+  expect_refused(
+    "1008x1008 frame=60 mullion=40 transom=40 rebate=6 clearance=2 step=10 [* | * [2000 -- *]]",
+    "glasscut: column 78: the height here is 888 mm, and the transoms and fixed sizes take 2040 mm: 1152 mm too much",
+  )
 }
 
-test "a line that isn't in quotes is a usage error" with scenarios {
-  with_tool(() => {
-    outcome = run_command("900x600 frame=50 rebate=12 clearance=3")
-    expect (outcome.exit_code, outcome.stdout) == (2, "")
-    expect outcome.stderr
-      == "glasscut: too many arguments for [NOTATION]: expected at most 1 (see --help)\n"
-    expect run_command("--help").stdout.contains(example)
-  })
-}
-
-test "output that's lost is reported" with scenarios {
-  with_tool(() => {
-    process = start_command("'{example}'")
-    process.close_output()
-    expect process.wait_for_exit(1m) == 3
-  })
-}
-
-test "help that's lost is reported" with scenarios {
-  with_tool(() => {
-    process = start_command("--help")
-    process.close_output()
-    expect process.wait_for_exit(1m) == 3
-  })
-}
-
-test "an error shows the spot" with scenarios {
-  with_tool(() => {
-    stderr = """
-      glasscut: column 51: the width here is 901 mm, and the mullions and fixed sizes take 902 mm: 1 mm too much
-        1001x600 frame=50 mullion=30 rebate=9 clearance=3 [436 | 436]
-                                                          ^^^^^^^^^^^
-
-      """
-    expect run_command("'1001x600 frame=50 mullion=30 rebate=9 clearance=3 [436 | 436]'")
-      == CommandResult { exit_code: 1, stderr }
-  })
-}
+// Sashes
 
 test "a sash beside a fixed pane" with scenarios {
   stdout = """
@@ -248,13 +375,24 @@ test "the smallest sash" with scenarios {
   expect_printed(`197x197 frame=60 sash=48 rebate=12 clearance=3 gap=2 {}`, stdout)
 }
 
-test "the help describes sashes, and its example works" with scenarios {
-  with_tool(() => {
-    line = `1200x1200 frame=60 mullion=40 rebate=12 clearance=3 sash=48r10c2 gap=2 [* | * {}]`
-    help = run_command("--help").stdout
-    for words in [line, "bottomrail", `{[* -- *]}`] { expect help.contains(words) }
-    expect run_command("'{line}'").stdout.contains("Sashes (mm)")
-  })
+test "a sash may have no gap" with scenarios {
+  stdout = """
+    Cutting list (mm)
+    Pane  Cut width  Cut height  Visible width  Visible height  Left  Top
+    1           426         726            408             708    96   96
+
+    Sashes (mm)
+    Sash  Outside width  Outside height  Opening width  Opening height  Left  Top
+    1               504             804            480             780    60   60
+
+    Sums (mm, with the frame and bars in parentheses)
+    Outside  width   600 =  (60) + 480 + (60)
+    Outside  height  900 =  (60) + 780 + (60)
+    Sash 1   width   504 =  (48) + 408 + (48)
+    Sash 1   height  804 =  (48) + 708 + (48)
+
+    """
+  expect_printed(`600x900 frame=60 rebate=12 clearance=3 sash=48r10c1 gap=0 {}`, stdout)
 }
 
 test "a mistake in a sash gives no cutting list" with scenarios {
@@ -276,6 +414,8 @@ test "a mistake in a sash gives no cutting list" with scenarios {
     "glasscut: column 89: the horizontal bar has no width: add the setting bar=MM",
   )
 }
+
+// Steps
 
 test "three equal lights are cut alike in steps of 5" with scenarios {
   stdout = """
@@ -370,15 +510,6 @@ test "a step of 1 is named in the heading" with scenarios {
   expect_printed("601x903 frame=60 rebate=12 clearance=3 step=1", stdout)
 }
 
-test "the help describes steps, and its example works" with scenarios {
-  with_tool(() => {
-    line = "1800x1200 frame=60 mullion=40 rebate=12 clearance=3 step=5 [* | * | *]"
-    help = run_command("--help").stdout
-    for words in [line, "nearest multiple"] { expect help.contains(words) }
-    expect run_command("'{line}'").stdout.contains("in steps of 5")
-  })
-}
-
 test "a mistake in the step gives no cutting list" with scenarios {
   expect_refused(
     "600x900 frame=60 rebate=12 clearance=3 step=0",
@@ -389,6 +520,8 @@ test "a mistake in the step gives no cutting list" with scenarios {
     "glasscut: column 47: step is set twice",
   )
 }
+
+// The limits on rounding
 
 test "rounded glass that doesn't fit gives no cutting list" with scenarios {
   expect_refused(
@@ -468,118 +601,4 @@ test "glass that's rounded down to exactly its limit is listed" with scenarios {
 
     """
   expect_printed("1000x1015 frame=60 rebate=6 clearance=2 step=10", stdout)
-}
-
-test "the advice for a division with one opening keeps its sash or its division" with scenarios {
-  advice = "a division needs at least two openings: leave out these brackets and the opening's size"
-  sashed = "600x900 frame=60 rebate=12 clearance=3 sash=48r10c2 gap=2"
-  expect_refused(sashed + ` [* {}]`, "glasscut: column 59: {advice}, and keep its sash")
-  expect_refused(
-    sashed + ` bar=30 [* {[* | *]}]`,
-    "glasscut: column 66: {advice}, and keep its sash",
-  )
-  expect_refused(
-    "1200x1200 frame=60 mullion=40 transom=40 rebate=12 clearance=3 [* | * [* [* -- *]]]",
-    "glasscut: column 71: {advice}, and keep its division",
-  )
-}
-
-test "shares of 4, 2 and 1" with scenarios {
-  stdout = """
-    Cutting list (mm)
-    Pane  Cut width  Cut height  Visible width  Visible height  Left  Top
-    1           589        1098            571            1080    60   60
-    2           304        1098            286            1080   671   60
-    3           161        1098            143            1080   997   60
-
-    Sums (mm, with the frame and bars in parentheses)
-    Outside  width   1200 =  (60) + 1080 + (60)
-    Outside  height  1200 =  (60) + 1080 + (60)
-    Inside   width   1080 =  571 + (40) + 286 + (40) + 143
-
-    """
-  expect_printed("1200x1200 frame=60 mullion=40 rebate=12 clearance=3 [4* | 2* | *]", stdout)
-}
-
-test "settings that nothing uses are no error, and nor is a tiny pane" with scenarios {
-  stdout = """
-    Cutting list (mm)
-    Pane  Cut width  Cut height  Visible width  Visible height  Left  Top
-    1            20        1098              2            1080    60   60
-    2          1056        1098           1038            1080   102   60
-
-    Sums (mm, with the frame and bars in parentheses)
-    Outside  width   1200 =  (60) + 1080 + (60)
-    Outside  height  1200 =  (60) + 1080 + (60)
-    Inside   width   1080 =  2 + (40) + 1038
-
-    """
-  expect_printed(
-    "1200x1200 frame=60 mullion=40 rebate=12 clearance=3 sash=0 bar=2r0 gap=99 [2 | *]",
-    stdout,
-  )
-}
-
-test "a sash may have no gap" with scenarios {
-  stdout = """
-    Cutting list (mm)
-    Pane  Cut width  Cut height  Visible width  Visible height  Left  Top
-    1           426         726            408             708    96   96
-
-    Sashes (mm)
-    Sash  Outside width  Outside height  Opening width  Opening height  Left  Top
-    1               504             804            480             780    60   60
-
-    Sums (mm, with the frame and bars in parentheses)
-    Outside  width   600 =  (60) + 480 + (60)
-    Outside  height  900 =  (60) + 780 + (60)
-    Sash 1   width   504 =  (48) + 408 + (48)
-    Sash 1   height  804 =  (48) + 708 + (48)
-
-    """
-  expect_printed(`600x900 frame=60 rebate=12 clearance=3 sash=48r10c1 gap=0 {}`, stdout)
-}
-
-test "input may have a byte-order mark and blank lines at its end" with scenarios {
-  stdout = """
-    Cutting list (mm)
-    Pane  Cut width  Cut height  Visible width  Visible height  Left  Top
-    1           447         512            435             500    50   50
-    2           448         512            436             500   515   50
-
-    Sums (mm, with the frame and bars in parentheses)
-    Outside  width   1001 =  (50) + 901 + (50)
-    Outside  height   600 =  (50) + 500 + (50)
-    Inside   width    901 =  435 + (30) + 436
-
-    """
-  line = "1001x600 left=50r9c3 right=50r9c3 head=50r9c3 sill=50r9c3 [435 |(30r9c3) 436]"
-  with_tool(() => {
-    expect run_command("", input: "\u{feff}{line}\r\n\r\n") == CommandResult { stdout }
-  })
-}
-
-test "a mistake in a setting gives no cutting list" with scenarios {
-  expect_refused(
-    "1200x1200 frame=60 left=60r3 rebate=12 clearance=3",
-    "glasscut: column 50: the left side's clearance of 3 mm must be less than its rebate of 3 mm, or nothing holds the glass",
-  )
-  expect_refused(
-    "600x900 frame=60 rebate=12 clearance=3 Gap=2",
-    `glasscut: column 40: "Gap" isn't a setting: use frame, left, right, head, sill, mullion, transom, sash, bottomrail, bar, rebate, clearance, gap or step`,
-  )
-}
-
-test "sizes are added up before any glass is rounded" with scenarios {
-  expect_refused(
-    "1008x1008 frame=60 mullion=40 transom=40 rebate=6 clearance=2 step=10 [* | * [2000 -- *]]",
-    "glasscut: column 78: the height here is 888 mm, and the transoms and fixed sizes take 2040 mm: 1152 mm too much",
-  )
-}
-
-test "the whole line is parsed before any sash is fitted" with scenarios {
-  expect_refused(
-    `1200x1200 frame=60 mullion=40 rebate=12 clearance=3 sash=48 gap=2 [76 {} | * |]`,
-    `glasscut: column 79: expected a size such as 500, or a share such as * or 2*, but found "]"`,
-  )
 }
