@@ -15,12 +15,10 @@ proof fn settings_agree(line: [u8], starts: [Int], one: Settings, other: Setting
 
   prove every member: Member { one.section(member) == other.section(member) } by {
     prove has_setting(one, member.name) == (one.section(member) is not none)
-    prove has_setting(other, member.name) == (other.section(member) is not none)
   }
 
   prove every measure: Measure { one.measure(measure) == other.measure(measure) } by {
     prove has_setting(one, measure.name) == (one.measure(measure) is not none)
-    prove has_setting(other, measure.name) == (other.measure(measure) is not none)
   }
 }
 
