@@ -15,7 +15,7 @@
 
 ## Other rules
 - Only the first mistake that's found is reported, and the whole line is parsed before any division is added up or any sash is fitted. Glass is rounded last, in the list's order and width before height.
-- A setting that nothing uses, such as `transom` in a window with no transoms or `gap` in one with no sashes, is checked for its syntax alone.
+- A setting that nothing uses is still checked for its syntax, and for nothing else.
 - If one edge's own rebate is too small for the clearance that it inherits, the error points to the clearance.
 - The error for a division with one opening points to all of that division, and to the innermost if there are several around one another. It says to keep the opening's sash, divided or not, or else its division. If there's neither, it says to leave out the brackets and what's in them.
 - The carets are under all of a sash that doesn't fit its opening. They're under just its `{` if it lacks a setting or is inside another sash, since that's found before the rest of it is read.

@@ -1,6 +1,24 @@
 # glasscut
 
-Turns a one-line description of a window's divisions into glass cutting sizes, and accounts for every millimeter. Build it with `stet build -o tmp/glasscut`, and give it the line in quotes, or on standard input:
+glasscut is a command for window makers. You describe a window in one line, and it prints the size to cut each pane of glass to, with sums that account for every millimeter. Miscut glass is wasted, so if the line has a mistake, glasscut points to it and lists nothing.
+
+## The parts of a window
+
+- The **frame** goes around the window. Its top is the **head**, and its bottom is the **sill**.
+- Bars divide the inside of the frame into **openings**, which may be divided again. A vertical bar is a **mullion**, and a horizontal one is a **transom**.
+- A **rebate** is the recess in the frame or a bar that holds the edge of the glass. You give its depth.
+- The **clearance** is the room that's left between the glass and the back of the rebate.
+- A **sash** is a smaller frame that opens, and holds glass of its own. Its four sides are its **members**.
+
+So a pane is bigger than the opening that you see. With a rebate of 12 mm and a clearance of 3 mm, it reaches 9 mm further at each edge.
+
+## Getting a cutting list
+
+You need the Stet toolchain. In this folder, build the program:
+
+    stet build -o tmp/glasscut
+
+Then give it a window, in quotes or on standard input:
 
     $ tmp/glasscut '1800x1200 frame=60 mullion=40 transom=40 rebate=12 clearance=3 [500 | 2* [300 -- *] | *]'
     Cutting list (mm)
@@ -16,7 +34,7 @@ Turns a one-line description of a window's divisions into glass cutting sizes, a
     Inside     width   1680 =  500 + (40) + 733 + (40) + 367
     Opening 2  height  1080 =  300 + (40) + 740
 
-That window has a 500 mm opening on the left, and two more that share the rest 2 to 1. A transom divides the middle one, with 300 mm above it:
+That window is 1800 mm wide and 1200 mm high. Its frame is 60 mm wide, and its bars are 40 mm. In the brackets, `|` is a mullion and `--` is a transom. There's a 500 mm opening on the left, and two more, `2*` and `*`, that share the rest 2 to 1. A transom divides the middle one, with 300 mm above it:
 
     +-----+--------+----+
     |     |  2.1   |    |
@@ -24,9 +42,11 @@ That window has a 500 mm opening on the left, and two more that share the rest 2
     |     |  2.2   |    |
     +-----+--------+----+
 
-Left and Top locate the visible opening, from the frame's outside top left corner.
+Order the glass by Cut width and Cut height. The panes are listed in the order that they're written, and pane 2.1 is the first part of the second opening. Left and Top locate the visible opening, from the frame's outside top left corner. In the sums, you can check that the frame, the bars and the openings add up.
 
 ## The notation
+
+A line has the window's size, then its settings, and then what's in the frame. In this grammar, what's in `[ ]` is optional, what's in `{ }` may come any number of times, and what's in quotes is typed as it stands.
 
     window    = number "x" number { setting } [ division | sash ]
     setting   = member "=" profile | ( "rebate" | "clearance" | "gap" | "step" ) "=" number
@@ -47,7 +67,7 @@ Spaces and tabs may go anywhere except inside a name, a number, a profile, a sha
 - **The size** is the frame's outside width and height. With no division, the window is one pane.
 - **A division** lists openings from left to right between mullions (`|`), or from top to bottom between transoms (`--`). To divide an opening again, put a division after its size.
 - **An opening** has a fixed visible size, such as `500`, or a share of what the bars and fixed sizes leave. `2*` is twice as much as `*`.
-- **A profile** is a full width, rebates included, and may have its own rebate and clearance. `90r15c4` is 90 wide, with a rebate of 15 and a clearance of 4.
+- **A profile** describes a bar or a side of the frame. It's a full width, rebates included, and may have its own rebate and clearance. `90r15c4` is 90 wide, with a rebate of 15 and a clearance of 4.
 - **Settings** come in any order, each at most once. `left`, `right`, `head` and `sill` take the place of `frame` on one side, and a profile in parentheses takes the place of `mullion` or `transom` for one bar. A rebate or clearance that such a profile leaves out comes from the setting that it replaces, or failing that from `rebate` or `clearance`. Nothing has a default.
 
 This window has a deeper sill, and a slim glazing bar on the right:
@@ -96,7 +116,7 @@ A sash's panes are numbered as if the braces weren't there, and their visible si
 
 ## Steps
 
-If your glass is only cut in steps, such as every 5 mm, add the optional setting `step`. Without it, these three lights would be cut 552, 551 and 551 wide, and 1098 high:
+If your glass is only cut in steps, such as every 5 mm, add the optional setting `step`. Without it, these three panes would be cut 552, 551 and 551 wide, and 1098 high:
 
     $ tmp/glasscut '1800x1200 frame=60 mullion=40 rebate=12 clearance=3 step=5 [* | * | *]'
     Cutting list (mm, in steps of 5)
@@ -161,34 +181,34 @@ The exit code is 0 for a cutting list, 1 for a mistake in the line, 2 for wrong 
 These three are no error and give no warning, so a slip can still waste glass:
 - **A setting that nothing uses is no error,** so that you can reuse the settings for a whole job. That goes for `sash` with no braces too. A line that has lost its braces lists fixed glass, and one that has lost its division lists one big pane.
 - **There's no smallest pane,** so long as it shows 1 mm each way. `[2 | *]` has a 2 mm opening, where `[2* | *]` has a double share.
-- **Each pane is rounded by itself,** so equal shares may be cut a step apart. Made 1803 wide, the three lights under Steps are cut 555, 550 and 550.
+- **Each pane is rounded by itself,** so equal shares may be cut a step apart. Made 1803 wide, the three panes under Steps are cut 555, 550 and 550.
 
 ## What's proved, and what's tested
 
-These rules are proved for every line, so long as the program finishes. That it never crashes isn't proved: indexes and overflow are checked as it runs.
-- **Input.** The line is all of the argument, or else all of standard input, but for a byte-order mark at its start and white space at its end. Input that can't be read exits with 2.
-- **Reading.** A line that's accepted is read as the grammar says, from its start to its end. No setting, opening, bar or sash is skipped or made up. Every line that follows the grammar is read, unless a number is out of range, a setting comes twice, a profile is refused, a sash lacks the `gap` setting or is inside another, or it gets the error for nesting too deep.
-- **Profiles.** Each edge takes its own width, rebate and clearance, or else its kind's, or else the window's. That includes a sash's members and bars. A profile is refused only if one of those three numbers is missing, its clearance isn't less than its rebate, or it isn't wider than its rebates.
-- **Sums.** At every depth, openings and bars cover exactly the space that they divide, and the frame and its inside add up to the outside size. A sash's members, bars and openings add up to the sash.
-- **Sizes.** A fixed opening gets exactly its size, and a share is less than 1 mm from its exact proportion. Leftover millimeters go by the rule above, ties included. So no share gets more than one with a larger weight, or than an equal one that's written before it.
-- **Acceptance.** A window that has been read is refused only if its sizes don't add up, an opening is left with less than 1 mm either way, a sash's member doesn't lie partly in its rebate and partly out of it, or rounded glass doesn't fit. Each of those is always refused.
-- **Fit.** Every pane's glass laps at least 1 mm into the rebate on all four edges, stays inside the frame, and touches no other pane. Rounded or not, it can be set so that it does, with at least 1 mm of room at each edge whose clearance isn't 0. Set with its full clearance at any one edge, it laps at least 1 mm into the opposite rebate.
-- **Sashes.** A sash's outside is its opening plus the rebate, minus the gap, at each edge. It laps into the rebate on all four edges, stays inside the frame, holds its own glass within it, and touches no other sash and no other glass. None is inside another.
-- **Around a sash.** Putting a sash in an opening changes neither that opening nor any size or position outside it, so long as the window can be made both ways.
-- **Steps.** With a step, the heading names it, and every cut size is the nearest multiple of it, or the lower one on a tie. Once the line has been read, the step changes no other figure. A step of 1 never makes glass too big or too small.
-- **The list.** Each undivided opening has one row, in the order written, under a number that gives its place and that no other pane has. Each figure is under its own heading, and the cutting size is the opening plus the rebate, minus the clearance, at each edge, rounded only if there's a step. Each sash has one row, in the order written, under its opening's number, and a window with no sash has no such table. The rows of sums are those of the same layout.
-- **Output.** That report is written once, and apart from the help nothing else goes to standard output. A mistake prints its error instead, and exits with 1. A report or help that can't be written exits with 3.
-- **Spots.** Every error's spot lies in the line, its column is given, and showing it can't crash. If a window is refused after it has been read, the spot is the size that the frame uses up, the sash that doesn't fit, the division that doesn't add up, the share that comes to 0 mm, or the step whose rounded glass doesn't fit.
+Stet's compiler proves these rules for every line, so long as the program finishes. It isn't proved that it never crashes, since indexes and overflow are checked as it runs.
 
-Where the proofs stop, and what's only tested:
-- **That a syntax error's spot is where the line leaves the grammar.** The parser is compared with a plain reader of the grammar, on every line that's one slip away from six samples.
-- **Turning the tables' rows into text.** The proof ends with the rows that are given to the library's `format_table`, which writes them out and lines them up.
-- **That a profile's error is on the number that's wrong.** That's proved where the profile is worked out. That the parser passes it on is tested, for each edge and each way to give its numbers.
-- **That the error for a missing `sash` or `gap`, or for a sash inside another, is on that sash's `{`.**
-- **That adding `step` to a line doesn't change how the rest of it is read.** A test compares the reports with and without it.
-- **That the error for `step=0` is on the 0.** As with a profile, only the parser's passing it on isn't proved.
-- **That doing what the error for a division with one opening says never loses a sash or a bar.** A test puts needless brackets at every depth of 100 made-up windows, follows the advice, and gets each window back.
-- **The errors' words and figures,** such as the limit that rounded glass is beyond, and that the carets line up under the spot.
-- **Telling the window from `--help`** or from too many arguments, and that nesting is refused beyond 1000 deep and no sooner.
+- **A line that's accepted is read as the grammar says.** No setting, opening, bar or sash is skipped or made up, and each edge gets the width, rebate and clearance that apply to it.
+- **Every millimeter is accounted for.** Openings and bars add up exactly, in the frame and in each sash. Fixed sizes are kept, and shares follow the rule for leftover millimeters.
+- **Cut sizes follow the rules above,** and so does their rounding. Once the line has been read, a step changes no other figure.
+- **The glass fits.** Every listed pane is held on all four edges, stays inside the frame and touches no other pane. Rounded glass is within both limits.
+- **Sashes fit.** Each has the size that's given above, laps into all four rebates, holds its own glass, and touches no other sash or pane. If a window can be made with and without a sash, that sash moves nothing outside its opening.
+- **A good window isn't refused.** A line that keeps the notation's rules, and has usable settings for every edge and sash, is read unless it gets the error for nesting too deep. It's then refused exactly when its sizes don't add up or leave no opening, or a sash or rounded glass doesn't fit. That error points to the part that's at fault.
+- **The tables have the right rows.** Each pane and each sash is listed once, with each figure under its own heading. A mistake prints an error and no list, and exits with 1.
 
-A plain model also checks the whole report, or the error's spot, on 1000 made-up windows without sashes and 1000 that may have them. It checks the cutting list, or the spot and any limit for rounding, on as many again with a step. A script tries the largest numbers, 200,000 panes, as many sashes, and the deepest nesting. The claims on reading use src/spec/grammar.stet, which has to change whenever the grammar above does.
+The rest is only tested:
+
+- Tests check that the rows are written out as text and lined up, and that the errors have the right words, figures and carets.
+- Tests check where an error points if it's found while the line is read, as one for bad syntax, a bad profile or `step=0` is.
+- Tests check that adding `step` doesn't change how the rest of the line is read, and that the advice for a division with one opening never loses a sash or a bar.
+- Tests check the handling of `--help` and of extra arguments, and that the limit on nesting is exactly 1000.
+
+The tests also compare the program with a separate, plain model on 4000 made-up windows, and run it on the largest numbers, 200,000 panes and the deepest nesting.
+
+## Working on the program
+
+Run `stet prove --thorough` to prove the claims, and `stet test --thorough --scripts` to run the tests. `stet prove --list-claims` prints exactly what's proved. NOTES.md has the rules that every change has to keep.
+
+- src/ has the code that runs, starting at main.stet. Most claims stand at the top of the function that they're about, and the tests are in the .tests files.
+- src/spec/ has definitions that only claims use. Its grammar.stet has to change whenever the grammar above does.
+- src/proofs/ has the claims that span several functions, and the lemmas that prove them.
+- test/ has scripts that run the built program, and proofs/ is where Stet saves the proofs that took a long search.
